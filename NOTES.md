@@ -1,0 +1,33 @@
+# Notes
+
+## Open questions
+- **May a back sheet's rows come from the bottom up?** When a sheet is flipped top to bottom, the
+  first strip of fronts lies against the last strip of the back. With only one strip buffered, both
+  sides can't come out from the top down. So in that case the back comes out from the bottom up, and
+  every row says where it belongs.
+- **Is 32 bits a pixel enough?** The spec names no format. The library copies 32-bit pixels without
+  looking inside them, which suits 8-bit RGB, RGBA and CMYK, but not 16-bit color.
+- **Does the artwork come without a bleed of its own?** It's taken to end where the card is cut.
+
+## Rules that must always hold
+1. Every front has its own back exactly behind it, when I flip the sheet the way I chose.
+2. I get each card exactly as often as I ordered it.
+3. No cut mark touches my artwork, or its extended edge.
+4. After a flush every sheet is whole, and the places left over are blank on both sides.
+5. A card that I cut out is my artwork, pixel for pixel, and a cut that's a little off shows no paper.
+6. No more than one strip of cards is held, however large my deck is.
+7. A call that's refused changes nothing.
+
+## Other rules
+- All cards of a job are cut to one size. They fill the front from left to right and top to bottom,
+  in the order that they were pushed, with a card's copies together.
+- The grid is centered on the front. An odd pixel left over goes to the right or the bottom.
+- A card that's laid sideways has its top to the right, on the front. If as many fit either way, the
+  best fit is upright.
+- A cut card that's turned over like a page shows its back upright, whatever the flip and rotation.
+- A face that's pushed sideways has its top at the card's left edge, as seen from the front.
+- A square sheet's long edge is taken to be its left one.
+- A mark is centered on its cut. If its thickness is odd, the extra pixel is outside the card.
+- Both sides of every sheet have all of their marks, even around blanks, so a stack can be cut at once.
+- A card with 0 copies is accepted, and not printed.
+- A flush adds no sheet if none is begun. Cards that are pushed after it start a new sheet.
