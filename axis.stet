@@ -1,0 +1,68 @@
+// Where the cards lie along one direction of a sheet. Two of these make the grid.
+
+// The longest side for which an image's area still fits in a list's size.
+pub const max_length = 1 << 28
+
+pub type Length = Int where 0 <= it <= max_length
+pub type Extent = Int where 1 <= it <= max_length
+
+// A centered line of `count` cards, each with a bleed at both ends, and a gap between two bleeds.
+pub type Axis {
+  pub readonly sheet: Extent,
+  pub readonly card: Extent,
+  pub readonly bleed: Length,
+  pub readonly gap: Length,
+  pub readonly count: Extent,
+  // Where the first card's bleed begins.
+  pub readonly start: Length,
+}
+  claim @start + @count * (@card + 2 * @bleed + @gap) - @gap <= @sheet
+
+// Fits as many cards as it can, and keeps `border` clear at both ends. Returns none if none fits.
+pub fn Axis.fit(sheet: Extent, card: Extent, bleed: Length, gap: Length, border: Size) -> Axis? {
+  claim (result is none) == (card + 2 * bleed + 2 * border > sheet)
+  claim if result is some(axis) {
+    axis.sheet == sheet and axis.card == card and axis.bleed == bleed and axis.gap == gap
+  }
+
+  claim if result is some(axis) { axis.keeps_clear(border) }
+
+  // There's no room for one more.
+  claim if result is some(axis) {
+    (axis.count + 1) * (card + 2 * bleed) + axis.count * gap + 2 * border > sheet
+  }
+
+  pitch = card + 2 * bleed + gap
+  room = sheet - 2 * border + gap
+  if room < pitch { return none }
+  Axis { sheet, card, bleed, gap, count: room / pitch, start: border + room % pitch / 2 }
+}
+
+pub spec fn Axis.keeps_clear(self, border: Int) -> Bool {
+  @start >= border and @bleed_end(@count - 1) <= @sheet - border
+}
+
+fn Axis.pitch(self) -> Int { @card + 2 * @bleed + @gap }
+
+// Returns the position of a card's first pixel of artwork.
+pub fn Axis.card_start(self, index: Length) -> Int { @start + index * @pitch() + @bleed }
+
+// Returns the position just past a card's bleed.
+pub fn Axis.bleed_end(self, index: Length) -> Int { @card_start(index) + @card + @bleed }
+
+// Returns how far a position is outside a card's artwork. That's 1 for the pixel just outside a
+// cut, 0 for the one just inside, and less toward the card's middle.
+pub fn Axis.distance_from(self, index: Length, position: Length) -> Int {
+  offset = position - @card_start(index)
+  max(-offset, offset - @card + 1)
+}
+
+// Returns how far a position is outside the nearest card.
+pub fn Axis.distance(self, position: Length) -> Int {
+  claim every index in 0..@count { result <= @distance_from(index, position) }
+  claim any index in 0..@count { result == @distance_from(index, position) }
+
+  // A gap is shared between its two cards, and a border belongs to the card at that end.
+  nearest = (position - @start + @gap / 2).floor_div(@pitch()).clamp(0, @count - 1)
+  @distance_from(nearest, position)
+}
