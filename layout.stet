@@ -1,0 +1,127 @@
+// Checks a job's settings, and works out the grid that all of its sheets share.
+
+import ./axis { Axis, Extent, Length }
+
+// The library only copies pixels, so they can be RGBA, BGRA, CMYK or anything else that fits.
+pub type Pixel = u32
+
+// The edge around which a sheet is turned over, as in a printer's duplex setting.
+pub type Flip = long_edge | short_edge
+
+// How the cards lie on a sheet. `best_fit` lays them sideways only if more of them fit that way.
+pub type Rotation = best_fit | upright | sideways
+
+// The cut marks, which are in line with the cuts, in the border and in any gap that has room.
+pub data Marks {
+  // If this is 0 there are no marks, and the other fields are ignored.
+  length: Int = 0,
+  thickness: Int = 0,
+  // The bare paper between a mark and a bleed. It's at least 1, so that they never touch.
+  clearance: Int = 0,
+  color: Pixel = 0,
+}
+
+// What a job's sheets look like. Every length is in pixels.
+pub data Settings {
+  sheet_width: Int,
+  sheet_height: Int,
+  // The size of a card once it's cut, which is also the size of its artwork.
+  card_width: Int,
+  card_height: Int,
+  // How far the artwork's edges are extended past each cut.
+  bleed: Int = 0,
+  // The space between the bleeds of two neighbors.
+  gap: Int = 0,
+  // The space along the sheet's edges where nothing is printed, not even a mark.
+  margin: Int = 0,
+  marks: Marks = Marks {},
+  // The color of whatever isn't printed, including the blanks on the last sheet.
+  paper: Pixel = 0,
+  flip: Flip = :long_edge,
+  rotation: Rotation = :best_fit,
+}
+
+pub type BadSettings =
+  // A side of the sheet or the card is less than 1, or more than 2^28.
+  | bad_size
+  // The bleed, the gap or the margin is negative, or more than 2^28.
+  | bad_spacing
+  // There are marks, and their length, thickness or clearance is less than 1, or more than 2^28.
+  | bad_marks
+  // There's no room inside the margin for even one card, with its bleed and its marks.
+  | card_does_not_fit
+
+// Marks whose lengths have been checked.
+pub data MarkStyle { length: Extent, thickness: Extent, clearance: Extent, color: Pixel }
+
+// The grid, as seen from the front of a sheet.
+pub data Layout {
+  across: Axis,
+  down: Axis,
+  marks: MarkStyle?,
+  paper: Pixel,
+  // Whether the cards are turned a quarter clockwise.
+  is_sideways: Bool,
+  // Whether flipping the sheet swaps its left and right. Otherwise it swaps its top and bottom.
+  flips_left_to_right: Bool,
+}
+
+pub fn Layout.new(settings: Settings) -> Layout fails BadSettings {
+  claim if succeeds {
+    result.across.keeps_clear(settings.margin) and result.down.keeps_clear(settings.margin)
+  }
+
+  upright = arrange(settings, is_sideways: false)
+  sideways = arrange(settings, is_sideways: true)
+  chosen = match settings.rotation {
+    :upright => upright
+    :sideways => sideways
+    :best_fit => if capacity(sideways) > capacity(upright) { sideways } else { upright }
+  }
+
+  chosen else fail :card_does_not_fit
+}
+
+fn capacity(layout: Layout?) -> Int {
+  if layout is some(grid) { grid.across.count * grid.down.count } else { 0 }
+}
+
+// Returns none if no card fits that way round.
+fn arrange(settings: Settings, is_sideways: Bool) -> Layout? fails BadSettings {
+  sheet_width = Extent.of(settings.sheet_width) else fail :bad_size
+  sheet_height = Extent.of(settings.sheet_height) else fail :bad_size
+  card_width = Extent.of(settings.card_width) else fail :bad_size
+  card_height = Extent.of(settings.card_height) else fail :bad_size
+  bleed = Length.of(settings.bleed) else fail :bad_spacing
+  gap = Length.of(settings.gap) else fail :bad_spacing
+  margin = Length.of(settings.margin) else fail :bad_spacing
+  marks = check_marks(settings.marks)
+
+  border = margin + (marks?.reach(bleed) else 0)
+  (width, height) = if is_sideways { (card_height, card_width) } else { (card_width, card_height) }
+  is_portrait = sheet_height >= sheet_width
+  Layout {
+    across: try Axis.fit(sheet_width, width, bleed, gap, border),
+    down: try Axis.fit(sheet_height, height, bleed, gap, border),
+    marks,
+    paper: settings.paper,
+    is_sideways,
+    flips_left_to_right: is_portrait == (settings.flip is :long_edge),
+  }
+}
+
+fn check_marks(marks: Marks) -> MarkStyle? fails BadSettings {
+  if marks.length == 0 { return none }
+  MarkStyle {
+    length: Extent.of(marks.length) else fail :bad_marks,
+    thickness: Extent.of(marks.thickness) else fail :bad_marks,
+    clearance: Extent.of(marks.clearance) else fail :bad_marks,
+    color: marks.color,
+  }
+}
+
+// Returns how much of a mark's thickness is outside its cut.
+pub fn MarkStyle.overhang(self) -> Extent { @thickness.ceil_div(2) }
+
+// Returns how far the marks stick out past a bleed. A thick one can do that by its side.
+fn MarkStyle.reach(self, bleed: Length) -> Size { max(@clearance + @length, @overhang() - bleed) }
