@@ -66,3 +66,8 @@ pub fn Axis.distance(self, position: Length) -> Int {
   nearest = (position - @start + @gap / 2).floor_div(@pitch()).clamp(0, @count - 1)
   @distance_from(nearest, position)
 }
+
+// Returns the pixel of a card's artwork that's nearest to a position, which is what a bleed shows.
+pub fn Axis.nearest_pixel(self, index: Length, position: Length) -> Length {
+  (position - @card_start(index)).clamp(0, @card - 1)
+}
