@@ -1,1 +1,131 @@
 // Takes card artwork a row at a time, and gives back the rows of front and back print sheets.
+//
+// For each card, call `begin_card`, then `push_row` for each row of both faces, and then
+// `next_rows` until it has no more. After the last card, call `flush`, and `next_rows` again.
+
+import ./face { Builder, Turn }
+import ./layout { BadSettings, Layout, Pixel, Settings }
+import ./sheet { Artwork, Side }
+import ./strip { Copies, Strip }
+
+pub data ImageSize { width: Int, height: Int }
+
+// How the cards lie on each sheet.
+pub data Grid { columns: Int, strips: Int, is_sideways: Bool }
+
+// Where a pair of rows belongs. Sheets are counted from 0, and rows from 0 at the top.
+pub data RowPlace {
+  sheet: Int,
+  front_y: Int,
+  // This counts down if the sheet is flipped top to bottom. Otherwise it's the same as `front_y`.
+  back_y: Int,
+}
+
+// Why a call was refused. A refused call changes nothing.
+pub type Refusal =
+  | negative_copies
+  // A face isn't the size of the card, either way round.
+  | wrong_face_size
+  // A row isn't as wide as its face, or as the sheet.
+  | wrong_row_size
+  // That face already has all of its rows, or no card has been begun.
+  | unexpected_row
+  // A card has been begun, and needs the rest of its rows, or `cancel_card`.
+  | card_unfinished
+  // There are rows to collect with `next_rows` first.
+  | rows_waiting
+
+// A card whose rows are still arriving.
+type Incoming { front: Builder, back: Builder, copies: Copies }
+
+pub type Composer {
+  layout: Layout,
+  strip: Strip<Artwork>,
+  incoming: Incoming? = none,
+  // The next row to be collected.
+  cursor: sheet.Cursor = sheet.Cursor {},
+  // Whether strips go out without waiting to be filled, until the last card's sheet has ended.
+  is_flushing: Bool = false,
+}
+
+export fn Composer.new(settings: Settings) -> Composer fails BadSettings {
+  layout = Layout(settings)
+  Composer { layout, strip: Strip.new(layout.across.count) }
+}
+
+export fn Composer.grid(self) -> Grid {
+  Grid {
+    columns: @layout.across.count,
+    strips: @layout.down.count,
+    is_sideways: @layout.is_sideways,
+  }
+}
+
+// Begins a card. A face whose width and height are swapped is turned to fit.
+export fn Composer.begin_card(edit self, copies: Int, front: ImageSize, back: ImageSize)
+    fails Refusal {
+  if @incoming is not none { fail :card_unfinished }
+  if @has_rows() { fail :rows_waiting }
+  if copies < 0 { fail :negative_copies }
+
+  front_turn = turn_for(@layout, front) else fail :wrong_face_size
+  back_turn = turn_for(@layout, back) else fail :wrong_face_size
+  (width, height) = (@layout.across.card, @layout.down.card)
+  @incoming = Incoming {
+    front: Builder(width, height, front_turn, is_mirrored: false),
+    back: Builder(width, height, back_turn, is_mirrored: true),
+    copies,
+  }
+}
+
+// Returns the turn that fits a face to its place. A sideways face is turned the opposite way to a
+// sideways grid, so that the two cancel, and the finished card is the same on either grid.
+fn turn_for(layout: Layout, size: ImageSize) -> Turn? {
+  place = (layout.across.card, layout.down.card)
+  if (size.width, size.height) == place { return :straight }
+  if (size.height, size.width) != place { return none }
+  if layout.is_sideways { :clockwise } else { :counterclockwise }
+}
+
+// Copies in the next row of a face, from the top down. The rows of the two faces can be mixed in
+// any order, and the card is finished once both have all of theirs.
+export fn Composer.push_row(edit self, side: Side, row: [Pixel]) fails Refusal {
+  edit card = @incoming else fail :unexpected_row
+  edit builder = if side is :front { card.front } else { card.back }
+  if builder.is_complete() { fail :unexpected_row }
+  if row.size != builder.row_size() { fail :wrong_row_size }
+
+  builder.add_row(row)
+  if card.front.is_complete() and card.back.is_complete() {
+    Incoming { front, back, copies } = @incoming.take() else panic("a row was just added to it")
+    @strip.add(Artwork { front: front.face, back: back.face }, copies)
+  }
+}
+
+// Forgets an unfinished card, if there is one, such as one whose file couldn't be read to its end.
+export fn Composer.cancel_card(edit self) { @incoming = none }
+
+// Pads the last sheet with blanks, so that `next_rows` gives the rest of it.
+export fn Composer.flush(edit self) fails Refusal {
+  if @incoming is not none { fail :card_unfinished }
+  @is_flushing = @has_unfinished_sheet()
+}
+
+// Fills in the next row of the front, and the row of the back that lies against it. Returns none,
+// and leaves them alone, if that takes more cards or a flush.
+export fn Composer.next_rows(edit self, edit front: [Pixel], edit back: [Pixel]) -> RowPlace?
+    fails Refusal {
+  if front.size != @layout.across.sheet or back.size != front.size { fail :wrong_row_size }
+  if not @has_rows() { return none }
+
+  at = @cursor
+  sheet.paint_rows(@layout, @strip.cards, at.strip, at.y, edit front, edit back)
+  if at.ends_strip(@layout) { @strip.advance() }
+  @cursor = at.next(@layout)
+  @is_flushing = @is_flushing and @has_unfinished_sheet()
+  RowPlace { sheet: at.sheet, front_y: at.y, back_y: sheet.row_behind(@layout, at.y) }
+}
+
+fn Composer.has_rows(self) -> Bool { @strip.is_full() or @is_flushing }
+
+fn Composer.has_unfinished_sheet(self) -> Bool { @cursor.y > 0 or not @strip.cards.is_empty() }

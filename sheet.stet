@@ -1,4 +1,4 @@
-// Paints one row of a sheet, on both sides.
+// Walks down the sheets a row at a time, and paints each row on both sides.
 
 import ./axis { Length }
 import ./face { Face }
@@ -14,6 +14,20 @@ pub fn Artwork.face(self, side: Side) -> read Face {
     :front => @front
     :back => @back
   }
+}
+
+// A row of a sheet's front, and the strip that it's part of.
+pub data Cursor { sheet: Size = 0, strip: Length = 0, y: Length = 0 }
+
+// A strip includes the gap or the border above it, and the last one the border below it too.
+pub fn Cursor.ends_strip(self, layout: Layout) -> Bool {
+  down = layout.down
+  @y + 1 == if @strip + 1 == down.count { down.sheet } else { down.bleed_end(@strip) }
+}
+
+pub fn Cursor.next(self, layout: Layout) -> Cursor {
+  if @y + 1 == layout.down.sheet { return Cursor { sheet: @sheet + 1 } }
+  Cursor { ..self, strip: @strip + Int(@ends_strip(layout)), y: @y + 1 }
 }
 
 // Paints row `y` of the front, and the row of the back that lies against it. `cards` are those of
