@@ -27,7 +27,9 @@
 - A cut card that's turned over like a page shows its back upright, whatever the flip and rotation.
 - A face that's pushed sideways has its top at the card's left edge, as seen from the front.
 - A square sheet's long edge is taken to be its left one.
-- A mark is centered on its cut. If its thickness is odd, the extra pixel is outside the card.
+- A mark is centered on its cut. If its thickness is odd, the extra pixel is outside the card, so a
+  cut that two cards share has one on each side.
+- A mark in a gap is cut short to keep clear of the next card, or left out if there's no room.
 - Both sides of every sheet have all of their marks, even around blanks, so a stack can be cut at once.
 - A card with 0 copies is accepted, and not printed.
 - A flush adds no sheet if none is begun. Cards that are pushed after it start a new sheet.

@@ -62,9 +62,23 @@ pub fn Axis.distance(self, position: Length) -> Int {
   claim every index in 0..@count { result <= @distance_from(index, position) }
   claim any index in 0..@count { result == @distance_from(index, position) }
 
-  // A gap is shared between its two cards, and a border belongs to the card at that end.
-  nearest = (position - @start + @gap / 2).floor_div(@pitch()).clamp(0, @count - 1)
-  @distance_from(nearest, position)
+  @distance_from(@nearest_card(position), position)
+}
+
+// A gap is shared between its two cards, and a border belongs to the card at that end.
+fn Axis.nearest_card(self, position: Length) -> Length {
+  (position - @start + @gap / 2).floor_div(@pitch()).clamp(0, @count - 1)
+}
+
+// Whether a position is within that many pixels of any card's cut, on the inside or the outside.
+pub fn Axis.is_near_cut(self, position: Length, inside: Length, outside: Length) -> Bool {
+  claim result == any index in 0..@count { -inside < @distance_from(index, position) <= outside }
+
+  // Where cards touch, a pixel that's inside one is just outside its neighbor.
+  nearest = @nearest_card(position)
+  [nearest - 1, nearest, nearest + 1].any(index => {
+    0 <= index < @count and -inside < @distance_from(index, position) <= outside
+  })
 }
 
 // Returns the pixel of a card's artwork that's nearest to a position, which is what a bleed shows.

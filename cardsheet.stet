@@ -82,9 +82,12 @@ export fn Composer.begin_card(edit self, copies: Int, front: ImageSize, back: Im
 // sideways grid, so that the two cancel, and the finished card is the same on either grid.
 fn turn_for(layout: Layout, size: ImageSize) -> Turn? {
   place = (layout.across.card, layout.down.card)
+  fits_turned = (size.height, size.width) == place
+
+  // A square face fits either way, and counts as upright.
+  if layout.is_sideways and fits_turned { return :clockwise }
   if (size.width, size.height) == place { return :straight }
-  if (size.height, size.width) != place { return none }
-  if layout.is_sideways { :clockwise } else { :counterclockwise }
+  if fits_turned { :counterclockwise } else { none }
 }
 
 // Copies in the next row of a face, from the top down. The rows of the two faces can be mixed in

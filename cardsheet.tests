@@ -95,3 +95,15 @@ test "a job carries on after each kind of refusal" {
   expect composer.next_rows(edit wrong, edit right) fails :wrong_row_size
   expect composer.lines() == ["0 AA aa", "0 BB bb"]
 }
+
+test "a square card is turned if the grid is sideways" {
+  var composer = Composer(Settings { ..tiny, card_width: 2, rotation: :sideways })
+  square = ImageSize { width: 2, height: 2 }
+  composer.begin_card(1, square, square)
+  for line in ["AB", "CD"] {
+    composer.push_row(:front, line.bytes.map(letter => Pixel(letter)))
+    composer.push_row(:back, line.bytes.map(letter => Pixel(letter.lower_ascii())))
+  }
+
+  expect composer.lines() == ["0 CA bd", "0 DB ac"]
+}

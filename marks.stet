@@ -1,24 +1,23 @@
 // Paints a sheet's paper and cut marks.
 
-import ./axis { Length }
+import ./axis { Axis, Length }
 import ./layout { Layout, MarkStyle, Pixel }
 
-// Whether a pixel this far outside a card is within the thickness of a mark along that cut.
-fn is_on_cut(style: MarkStyle, distance: Int) -> Bool {
-  style.overhang() - style.thickness < distance <= style.overhang()
+// Whether a position is within the thickness of a mark that runs across this axis.
+fn is_on_cut(style: MarkStyle, line: Axis, position: Length) -> Bool {
+  line.is_near_cut(position, inside: style.thickness - style.overhang(), outside: style.overhang())
 }
 
-// Whether a pixel this far outside a card is within the length of a mark that points at the card.
-fn is_in_reach(style: MarkStyle, bleed: Length, distance: Int) -> Bool {
-  bleed + style.clearance < distance <= bleed + style.clearance + style.length
+// Whether a position is within the length of a mark that runs along this axis.
+fn is_in_reach(style: MarkStyle, line: Axis, position: Length) -> Bool {
+  0 < line.distance(position) - line.bleed - style.clearance <= style.length
 }
 
 // Returns a pixel of a sheet that has no cards on it.
 pub fn pixel_at(layout: Layout, x: Length, y: Length) -> Pixel {
   style = layout.marks else return layout.paper
-  (across, down) = (layout.across.distance(x), layout.down.distance(y))
-  is_vertical = is_on_cut(style, across) and is_in_reach(style, layout.down.bleed, down)
-  is_horizontal = is_on_cut(style, down) and is_in_reach(style, layout.across.bleed, across)
+  is_vertical = is_in_reach(style, layout.down, y) and is_on_cut(style, layout.across, x)
+  is_horizontal = is_in_reach(style, layout.across, x) and is_on_cut(style, layout.down, y)
   if is_vertical or is_horizontal { style.color } else { layout.paper }
 }
 
@@ -53,6 +52,5 @@ pub fn paint_row(layout: Layout, y: Length, edit row: [Pixel]) {
 
 fn has_marks(layout: Layout, y: Length) -> Bool {
   style = layout.marks else return false
-  down = layout.down.distance(y)
-  is_on_cut(style, down) or is_in_reach(style, layout.down.bleed, down)
+  is_on_cut(style, layout.down, y) or is_in_reach(style, layout.down, y)
 }

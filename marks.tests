@@ -52,3 +52,7 @@ test "a length of 0 leaves the marks out" {
   unmarked = Settings { ..two_cards, marks: Marks { ..two_cards.marks, length: 0 } }
   expect picture(unmarked).all(line => line == ".".repeat(21))
 }
+
+test "a cut that two cards share has both of their marks" {
+  expect picture(Settings { ..two_cards, sheet_width: 14, bleed: 0, gap: 0 })[1] == "..#...##...#.."
+}

@@ -1,0 +1,140 @@
+// Runs whole jobs through the library, and judges the sheets that come out.
+
+import random
+import ../cardsheet { Composer, ImageSize }
+import ../layout { Flip, Marks, Pixel, Rotation, Settings }
+import ./plain { Image, Order, Pair }
+
+const paper: Pixel = 1
+const ink: Pixel = 2
+
+fn random_settings(edit rng: random.Rng) -> Settings {
+  Settings {
+    sheet_width: 1 + rng.below(40),
+    sheet_height: 1 + rng.below(40),
+    card_width: 1 + rng.below(7),
+    card_height: 1 + rng.below(7),
+    bleed: rng.below(3),
+    gap: rng.below(8),
+    margin: rng.below(3),
+    marks: Marks {
+      length: rng.below(3),
+      thickness: 1 + rng.below(9),
+      clearance: 1 + rng.below(2),
+      color: ink,
+    },
+    paper,
+    flip: Flip.all[rng.below(2)],
+    rotation: Rotation.all[rng.below(3)],
+  }
+}
+
+// One face in three is sideways.
+fn random_face(edit rng: random.Rng, settings: Settings) -> Image {
+  face = List.filled_by(settings.card_height, _ => {
+    List.filled_by(settings.card_width, _ => Pixel(ink + 1 + rng.below(1 << 30)))
+  })
+
+  plain.turned(face, Int(rng.below(3) == 0))
+}
+
+fn random_deck(edit rng: random.Rng, settings: Settings) -> List<Order> {
+  size = rng.below(8)
+  List.filled_by(size, _ => {
+    card = Pair { front: random_face(edit rng, settings), back: random_face(edit rng, settings) }
+    Order { card, copies: [0, 1, 1, 2, 3, 11][rng.below(6)] }
+  })
+}
+
+fn size_of(image: Image) -> ImageSize { ImageSize { width: image[0].size, height: image.size } }
+
+fn collect(edit composer: Composer, settings: Settings, edit sheets: List<Pair>) {
+  var front = List.filled(settings.sheet_width, Pixel(0))
+  var back = List.filled(settings.sheet_width, Pixel(0))
+  unwritten = List.filled(settings.sheet_height, List<Pixel>())
+  while composer.next_rows(edit front, edit back) is some(place) {
+    if place.front_y == 0 { sheets.push(Pair { front: unwritten, back: unwritten }) }
+    expect place.sheet == sheets.size - 1
+    expect replace(edit sheets[place.sheet].front[place.front_y], front).is_empty()
+    expect replace(edit sheets[place.sheet].back[place.back_y], back).is_empty()
+  }
+}
+
+// Returns the deck's sheets, or none if no card fits.
+fn compose(settings: Settings, deck: [Order]) -> List<Pair>? {
+  var composer = Composer(settings) catch :card_does_not_fit { return none }
+  var sheets = List<Pair>()
+  for order in deck {
+    composer.begin_card(order.copies, size_of(order.card.front), size_of(order.card.back))
+    for row in order.card.front { composer.push_row(:front, row) }
+    for row in order.card.back { composer.push_row(:back, row) }
+    collect(edit composer, settings, edit sheets)
+  }
+
+  composer.flush()
+  collect(edit composer, settings, edit sheets)
+  sheets
+}
+
+test "the sheets are those of the plain composer" {
+  var rng = random.new(each(0..2000))
+  settings = random_settings(edit rng)
+  deck = random_deck(edit rng, settings)
+  expect compose(settings, deck) == plain.compose(settings, deck)
+}
+
+// Cuts a sheet into strips, between each pair of marks at its left edge.
+fn cut_strips(image: Image, guide: Image) -> List<Image> {
+  edge = guide.filter_map(row => row.find(ink)).min() else panic("the sheet has no marks")
+  marked = List.filled_by(guide.size, y => y).filter(y => guide[y][edge] == ink)
+  marked.chunks(2).map(pair => copy image[pair[0] + 1..pair[1]])
+}
+
+// Cuts a sheet into cards, in reading order, along the marks of `guide`.
+fn cut_cards(image: Image, guide: Image) -> List<Image> {
+  turned_guide = plain.turned(guide, 1)
+  cut_strips(image, guide).flat_map(strip => {
+    cut_strips(plain.turned(strip, 1), turned_guide).map(card => plain.turned(card, -1))
+  })
+}
+
+fn mirrored(image: Image) -> Image { image.map(row => row.reversed()) }
+
+// This knows nothing of where the cards should be. It only follows the marks on the front.
+test "printing on both sides and cutting along the marks gives the deck, and then blanks" {
+  var rng = random.new(each(0..300))
+  var settings = random_settings(edit rng)
+  settings.sheet_width += 22
+  settings.sheet_height += 22
+  settings.bleed = 1 + rng.below(2)
+  settings.marks = Marks { ..settings.marks, length: 2, thickness: 1 }
+  deck = random_deck(edit rng, settings)
+
+  var pile = List<Pair>(), on_last_sheet = 0
+  for sheet in compose(settings, deck) else panic("the sheet has room for a card") {
+    showing_through = if plain.turns_like_a_page(settings) {
+      mirrored(sheet.back)
+    } else {
+      sheet.back.reversed()
+    }
+
+    backs = cut_cards(showing_through, sheet.front)
+    for n, front in cut_cards(sheet.front, sheet.front) {
+      pile.push(Pair { front, back: mirrored(backs[n]) })
+    }
+
+    on_last_sheet = backs.size
+  }
+
+  wanted = deck.flat_map(order => List.filled(order.copies, plain.finished(settings, order.card)))
+  blank = List.filled(settings.card_height, List.filled(settings.card_width, paper))
+  blanks = List.filled(pile.size - wanted.size, Pair { front: blank, back: blank })
+  turns = Int(Composer(settings).grid().is_sideways)
+  upright = pile.map(card => Pair {
+    front: plain.turned(card.front, -turns),
+    back: plain.turned(card.back, turns),
+  })
+
+  expect upright == wanted + blanks
+  expect pile.is_empty() or blanks.size < on_last_sheet
+}

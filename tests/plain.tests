@@ -1,0 +1,146 @@
+// A slow, plain composer that pastes whole images onto whole sheets. It calls none of the library.
+
+import ../layout { Pixel, Settings }
+
+pub type Image = List<List<Pixel>>
+pub data Pair { front: Image, back: Image }
+pub data Order { card: Pair, copies: Int }
+
+// Returns the image after that many quarter turns clockwise.
+pub fn turned(take image: Image, quarters: Int) -> Image {
+  for _ in 0..quarters.floor_mod(4) {
+    image = List.filled_by(image[0].size, x => image.reversed().map(row => row[x]))
+  }
+
+  image
+}
+
+data Area { x: Int, y: Int, width: Int, height: Int }
+
+fn Area.grown(self, n: Int) -> Area {
+  Area { x: @x - n, y: @y - n, width: @width + 2 * n, height: @height + 2 * n }
+}
+
+fn fill(edit image: Image, area: Area, color: Pixel) {
+  for y in area.y..area.y + area.height {
+    for x in area.x..area.x + area.width { image[y][x] = color }
+  }
+}
+
+// Returns where each card begins along one side of the sheet.
+fn starts(settings: Settings, sheet: Int, card: Int) -> List<Int> {
+  Settings { bleed, gap, margin, marks, .. } = settings
+  var border = margin
+  if marks.length > 0 {
+    border += max(marks.clearance + marks.length, (marks.thickness + 1) / 2 - bleed)
+  }
+
+  var found = List<Int>(), used = -gap
+  while used + gap + card + 2 * bleed <= sheet - 2 * border {
+    found.push(used + gap + bleed)
+    used += gap + card + 2 * bleed
+  }
+
+  found.map(start => start + (sheet - used) / 2)
+}
+
+fn places(settings: Settings, width: Int, height: Int) -> List<Area> {
+  starts(settings, settings.sheet_height, height).flat_map(y => {
+    starts(settings, settings.sheet_width, width).map(x => Area { x, y, width, height })
+  })
+}
+
+// Draws eight marks around each place. Those that run too near to another place are cut short.
+fn marked_sheet(settings: Settings, areas: [Area]) -> Image {
+  Settings { sheet_width, sheet_height, bleed, marks, paper, .. } = settings
+  blank = List.filled(sheet_height, List.filled(sheet_width, paper))
+  if marks.length == 0 { return blank }
+
+  var vertical = copy blank, horizontal = copy blank
+  (long, thin) = (marks.length, marks.thickness)
+  for area in areas {
+    near = area.grown((thin + 1) / 2)
+    far = area.grown(bleed + marks.clearance + long)
+    for x in [near.x, near.x + near.width - thin] {
+      for y in [far.y, far.y + far.height - long] {
+        fill(edit vertical, Area { x, y, width: thin, height: long }, marks.color)
+      }
+    }
+
+    for y in [near.y, near.y + near.height - thin] {
+      for x in [far.x, far.x + far.width - long] {
+        fill(edit horizontal, Area { x, y, width: long, height: thin }, marks.color)
+      }
+    }
+  }
+
+  for area in areas {
+    clear = area.grown(bleed + marks.clearance)
+    fill(edit vertical, Area { ..clear, x: 0, width: sheet_width }, paper)
+    fill(edit horizontal, Area { ..clear, y: 0, height: sheet_height }, paper)
+  }
+
+  List.filled_by(sheet_height, y => {
+    List.filled_by(sheet_width, x => if vertical[y][x] == paper {
+      horizontal[y][x]
+    } else {
+      marks.color
+    })
+  })
+}
+
+fn paste(edit image: Image, face: Image, area: Area, bleed: Int) {
+  for y in -bleed..area.height + bleed {
+    for x in -bleed..area.width + bleed {
+      image[area.y + y][area.x + x] = face[y.clamp(0, area.height - 1)][x.clamp(0, area.width - 1)]
+    }
+  }
+}
+
+pub fn turns_like_a_page(settings: Settings) -> Bool {
+  match settings.flip {
+    :long_edge => settings.sheet_height >= settings.sheet_width
+    :short_edge => settings.sheet_height < settings.sheet_width
+  }
+}
+
+// Returns a card as it is once it's cut, with any sideways face turned to fit.
+pub fn finished(settings: Settings, card: Pair) -> Pair {
+  Pair {
+    front: turned(card.front, if card.front.size == settings.card_height { 0 } else { -1 }),
+    back: turned(card.back, if card.back.size == settings.card_height { 0 } else { 1 }),
+  }
+}
+
+// Returns the deck's sheets, or none if no card fits.
+pub fn compose(settings: Settings, deck: [Order]) -> List<Pair>? {
+  upright = places(settings, settings.card_width, settings.card_height)
+  sideways = places(settings, settings.card_height, settings.card_width)
+  is_sideways = settings.rotation is :sideways
+    or (settings.rotation is :best_fit and sideways.size > upright.size)
+
+  fronts = if is_sideways { sideways } else { upright }
+  if fronts.is_empty() { return none }
+
+  is_page = turns_like_a_page(settings)
+  backs = fronts.map(area => {
+    if is_page {
+      return Area { ..area, x: settings.sheet_width - area.x - area.width }
+    }
+
+    Area { ..area, y: settings.sheet_height - area.y - area.height }
+  })
+
+  front_turns = Int(is_sideways)
+  back_turns = if is_page { -front_turns } else { 2 - front_turns }
+  cards = deck.flat_map(order => List.filled(order.copies, finished(settings, order.card)))
+  cards.chunks(fronts.size).map(batch => {
+    var front = marked_sheet(settings, fronts), back = marked_sheet(settings, backs)
+    for n, card in batch {
+      paste(edit front, turned(card.front, front_turns), fronts[n], settings.bleed)
+      paste(edit back, turned(card.back, back_turns), backs[n], settings.bleed)
+    }
+
+    Pair { front, back }
+  })
+}
