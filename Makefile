@@ -1,0 +1,18 @@
+# Builds the library and its C++ callers in dist/.
+CFLAGS = -O2
+CXXFLAGS = -std=c++20 -O2 -Wall -Wextra
+
+all: dist/cardsheet_test
+
+# The generated C goes into the archive too, so that a caller links just one file.
+dist/libcardsheet.a: $(wildcard *.stet)
+	stet build --lib c cardsheet.stet -o dist/c
+	cd dist/c && $(CC) $(CFLAGS) -c cardsheet_rt.c cardsheet_try.c
+	cp dist/c/libcardsheet.a $@
+	$(AR) rs $@ dist/c/cardsheet_rt.o dist/c/cardsheet_try.o
+
+dist/%: hosts/cpp/%.cpp $(wildcard hosts/cpp/*.hpp) dist/libcardsheet.a
+	$(CXX) $(CXXFLAGS) -Idist/c $< dist/libcardsheet.a -pthread -o $@
+
+.PHONY: all
+.DELETE_ON_ERROR:

@@ -1,0 +1,130 @@
+// Tests the built library through cardsheet.hpp.
+#include "cardsheet.hpp"
+
+#include <cstdio>
+#include <cstdlib>
+#include <string>
+#include <vector>
+
+using namespace cardsheet;
+using Lines = std::vector<std::string>;
+
+#define EXPECT(...) expect((__VA_ARGS__), __LINE__, #__VA_ARGS__)
+
+static void expect(bool holds, int line, const char *text) {
+  if (holds) return;
+  std::fprintf(stderr, "%s:%d: failed: %s\n", __FILE__, line, text);
+  std::exit(1);
+}
+
+template <class Error>
+static std::optional<Error> thrown_by(auto call) {
+  try {
+    call();
+  } catch (const Error &error) {
+    return error;
+  }
+  return std::nullopt;
+}
+
+static Settings settings_for(ImageSize sheet, ImageSize card) {
+  Settings settings{};
+  settings.sheet_width = sheet.width;
+  settings.sheet_height = sheet.height;
+  settings.card_width = card.width;
+  settings.card_height = card.height;
+  settings.paper = '.';
+  return settings;
+}
+
+static void rows_say_where_they_belong() {
+  Settings settings = settings_for({4, 5}, {2, 2});
+  settings.flip = cardsheet_Flip_short_edge;
+  Composer composer(settings);
+  composer.begin_card(3, {2, 2}, {2, 2});
+  composer.push_row(Side::front, std::vector<Pixel>{'A', 'B'});
+  composer.push_row(Side::back, std::vector<Pixel>{'a', 'b'});
+  composer.push_row(Side::back, std::vector<Pixel>{'c', 'd'});
+  composer.push_row(Side::front, std::vector<Pixel>{'C', 'D'});
+  composer.flush();
+
+  Lines fronts(5), backs(5);
+  std::vector<Pixel> front(4), back(4);
+  while (auto place = composer.next_rows(front, back)) {
+    EXPECT(place->sheet == 0);
+    fronts.at(place->front_y).append(front.begin(), front.end());
+    backs.at(place->back_y).append(back.begin(), back.end());
+  }
+  EXPECT(fronts == Lines{"ABAB", "CDCD", "AB..", "CD..", "...."});
+  EXPECT(backs == Lines{"....", "dc..", "ba..", "dcdc", "baba"});
+}
+
+static void failures_become_exceptions() {
+  auto too_small = thrown_by<BadSettings>([] { Composer composer(settings_for({4, 4}, {5, 5})); });
+  EXPECT(too_small && too_small->reason == cardsheet_BadSettings_card_does_not_fit);
+
+  Composer composer(settings_for({4, 4}, {2, 2}));
+  composer.begin_card(1, {2, 2}, {2, 2});
+  auto empty_in = thrown_by<Refused>([&] { composer.push_row(Side::front, {}); });
+  EXPECT(empty_in && empty_in->reason == cardsheet_Refusal_wrong_row_size);
+  auto empty_out = thrown_by<Refused>([&] { (void)composer.next_rows({}, {}); });
+  EXPECT(empty_out && empty_out->reason == cardsheet_Refusal_wrong_row_size);
+  auto early = thrown_by<Refused>([&] { composer.flush(); });
+  EXPECT(early && early->reason == cardsheet_Refusal_card_unfinished);
+  composer.cancel_card();
+  composer.flush();
+}
+
+static void running_out_of_memory_loses_only_the_job() {
+  const ImageSize largest{1 << 28, 1 << 28};
+  Composer composer(settings_for(largest, largest));
+  EXPECT(thrown_by<std::bad_alloc>([&] { composer.begin_card(1, largest, largest); }).has_value());
+  EXPECT(thrown_by<std::logic_error>([&] { composer.flush(); }).has_value());
+}
+
+// 500 poker cards on A4, at 300 pixels an inch. Card n's front is all n, and its back all ~n.
+static void a_large_deck_takes_one_strip_of_memory(cardsheet_Rotation rotation) {
+  const ImageSize card{750, 1050};
+  const Pixel deck_size = 500, paper = 0x00ffffff, ink = 0x00eeeeee;
+  Settings settings = settings_for({2480, 3508}, card);
+  settings.bleed = 24;
+  settings.marks = {.length = 30, .thickness = 2, .clearance = 6, .color = ink};
+  settings.paper = paper;
+  settings.rotation = rotation;
+  Composer composer(settings);
+
+  std::vector<Pixel> front(settings.sheet_width), back(settings.sheet_width);
+  std::vector<std::int64_t> area(deck_size);
+  auto collect = [&] {
+    while (composer.next_rows(front, back)) {
+      for (std::size_t x = 0; x < front.size(); x++) {
+        bool is_card = front[x] < deck_size;
+        EXPECT(back[back.size() - 1 - x] == (is_card ? ~front[x] : front[x]));
+        if (is_card) area[front[x]]++;
+      }
+    }
+  };
+
+  const std::size_t strip_bytes = composer.grid().columns * 2 * 750 * 1050 * sizeof(Pixel);
+  for (Pixel n = 0; n < deck_size; n++) {
+    composer.begin_card(n % 4, card, card);
+    const std::vector<Pixel> front_row(card.width, n), back_row(card.width, ~n);
+    for (int y = 0; y < card.height; y++) {
+      composer.push_row(Side::front, front_row);
+      composer.push_row(Side::back, back_row);
+      EXPECT(composer.bytes_held() < strip_bytes + 65536);
+    }
+    collect();
+  }
+  composer.flush();
+  collect();
+  for (Pixel n = 0; n < deck_size; n++) EXPECT(area[n] == n % 4 * (750 + 48) * (1050 + 48));
+}
+
+int main() {
+  rows_say_where_they_belong();
+  failures_become_exceptions();
+  running_out_of_memory_loses_only_the_job();
+  a_large_deck_takes_one_strip_of_memory(cardsheet_Rotation_upright);
+  a_large_deck_takes_one_strip_of_memory(cardsheet_Rotation_sideways);
+}

@@ -1,0 +1,6 @@
+#!/bin/sh
+# Builds the library and its C++ callers, and tests them. It runs in the package's folder.
+set -e
+
+make --always-make
+dist/cardsheet_test
