@@ -4,3 +4,4 @@ set -e
 
 make --always-make
 dist/cardsheet_test
+sh hosts/cpp/compose_test.sh "$PWD/dist/compose"

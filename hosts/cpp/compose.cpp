@@ -1,0 +1,179 @@
+// Turns a list of PPM card images into PPM print sheets. It holds only a row of each file.
+#include <charconv>
+#include <iomanip>
+#include <iostream>
+#include <map>
+#include <sstream>
+#include <string>
+
+#include "cardsheet.hpp"
+#include "ppm.hpp"
+
+using namespace cardsheet;
+namespace fs = std::filesystem;
+
+static const char usage[] = R"(usage: compose DECK FOLDER [NAME=VALUE ...]
+
+Each line of DECK is: COPIES FRONT.ppm BACK.ppm
+Paths start at DECK's folder, and can be in double quotes. A line that begins with # is skipped.
+The sheets go in FOLDER, which has to be new or empty.
+
+Lengths are in pixels. The defaults are for poker cards on A4, at 300 pixels an inch:
+  sheet-width=2480 sheet-height=3508 card-width=750 card-height=1050
+  bleed=24 gap=0 margin=48 mark-length=36 mark-thickness=2 mark-clearance=6
+  flip=long-edge       or short-edge
+  rotation=best-fit    or upright, or sideways
+)";
+
+static const Settings defaults{
+    .sheet_width = 2480,
+    .sheet_height = 3508,
+    .card_width = 750,
+    .card_height = 1050,
+    .bleed = 24,
+    .gap = 0,
+    .margin = 48,
+    .marks = {.length = 36, .thickness = 2, .clearance = 6, .color = 0x000000},
+    .paper = 0xffffff,
+    .flip = cardsheet_Flip_long_edge,
+    .rotation = cardsheet_Rotation_best_fit,
+};
+
+static std::int64_t parse_number(const std::string &text) {
+  std::int64_t number;
+  const char *end = text.data() + text.size();
+  auto [stop, error] = std::from_chars(text.data(), end, number);
+  if (error != std::errc() || stop != end) throw std::runtime_error("bad number: " + text);
+  return number;
+}
+
+static void apply_option(const std::string &option, Settings &settings) {
+  const std::map<std::string, std::int64_t *> lengths{
+      {"sheet-width=", &settings.sheet_width},
+      {"sheet-height=", &settings.sheet_height},
+      {"card-width=", &settings.card_width},
+      {"card-height=", &settings.card_height},
+      {"bleed=", &settings.bleed},
+      {"gap=", &settings.gap},
+      {"margin=", &settings.margin},
+      {"mark-length=", &settings.marks.length},
+      {"mark-thickness=", &settings.marks.thickness},
+      {"mark-clearance=", &settings.marks.clearance},
+  };
+  for (const auto &[prefix, length] : lengths) {
+    if (!option.starts_with(prefix)) continue;
+    *length = parse_number(option.substr(prefix.size()));
+    return;
+  }
+
+  if (option == "flip=long-edge") settings.flip = cardsheet_Flip_long_edge;
+  else if (option == "flip=short-edge") settings.flip = cardsheet_Flip_short_edge;
+  else if (option == "rotation=best-fit") settings.rotation = cardsheet_Rotation_best_fit;
+  else if (option == "rotation=upright") settings.rotation = cardsheet_Rotation_upright;
+  else if (option == "rotation=sideways") settings.rotation = cardsheet_Rotation_sideways;
+  else throw std::runtime_error("unknown option: " + option);
+}
+
+class Job {
+ public:
+  Job(const Settings &settings, const fs::path &folder)
+      : composer_(settings), folder_(folder), height_(settings.sheet_height),
+        front_row_(settings.sheet_width), back_row_(settings.sheet_width) {
+    // Sheets that were left by a longer job would be printed along with these.
+    fs::create_directories(folder);
+    if (!fs::is_empty(folder)) throw std::runtime_error(folder.string() + " isn't empty");
+  }
+
+  void add_card(std::int64_t copies, const fs::path &front_path, const fs::path &back_path) {
+    ppm::Reader front(front_path), back(back_path);
+    composer_.begin_card(copies, {front.width, front.height}, {back.width, back.height});
+    push_rows(Side::front, front);
+    push_rows(Side::back, back);
+    write_waiting_rows();
+  }
+
+  // Returns the number of sheets.
+  std::int64_t finish() {
+    composer_.flush();
+    write_waiting_rows();
+    return sheets_;
+  }
+
+ private:
+  void push_rows(Side side, ppm::Reader &image) {
+    for (std::int64_t y = 0; y < image.height; y++) composer_.push_row(side, image.read_row());
+  }
+
+  void write_waiting_rows() {
+    while (auto place = composer_.next_rows(front_row_, back_row_)) {
+      if (place->front_y == 0) {
+        front_.emplace(sheet_path(place->sheet, "front"), front_row_.size(), height_);
+        back_.emplace(sheet_path(place->sheet, "back"), back_row_.size(), height_);
+      }
+      front_->write_row(place->front_y, front_row_);
+      back_->write_row(place->back_y, back_row_);
+      if (place->front_y == height_ - 1) {
+        front_->finish();
+        back_->finish();
+        sheets_++;
+      }
+    }
+  }
+
+  fs::path sheet_path(std::int64_t sheet, const char *side) const {
+    std::ostringstream name;
+    name << std::setfill('0') << std::setw(4) << sheet + 1 << '-' << side << ".ppm";
+    return folder_ / name.str();
+  }
+
+  Composer composer_;  // This comes first, since it checks the width that the rows are given.
+  fs::path folder_;
+  std::int64_t height_, sheets_ = 0;
+  std::vector<Pixel> front_row_, back_row_;
+  std::optional<ppm::Writer> front_, back_;
+};
+
+static void add_line(Job &job, const std::string &line, const fs::path &folder) {
+  std::istringstream words(line);
+  std::string copies, front, back, extra;
+  if (!(words >> copies) || copies.starts_with('#')) return;
+  if (!(words >> std::quoted(front) >> std::quoted(back)) || words >> extra) {
+    throw std::runtime_error("expected COPIES FRONT BACK");
+  }
+  job.add_card(parse_number(copies), folder / front, folder / back);
+}
+
+static void compose(const fs::path &deck_path, const fs::path &folder, const Settings &settings) {
+  std::ifstream deck(deck_path);
+  if (!deck) throw std::runtime_error(deck_path.string() + " can't be opened");
+
+  Job job(settings, folder);
+  std::string line;
+  for (std::int64_t number = 1; std::getline(deck, line); number++) {
+    try {
+      add_line(job, line, deck_path.parent_path());
+    } catch (const std::runtime_error &error) {
+      throw std::runtime_error("line " + std::to_string(number) + ": " + error.what());
+    }
+  }
+  if (deck.bad()) throw std::runtime_error(deck_path.string() + " can't be read");
+
+  const std::int64_t sheets = job.finish();
+  std::cout << sheets << (sheets == 1 ? " sheet\n" : " sheets\n");
+}
+
+int main(int argc, char **argv) {
+  if (argc < 3) {
+    std::cerr << usage;
+    return 2;
+  }
+
+  try {
+    Settings settings = defaults;
+    for (int i = 3; i < argc; i++) apply_option(argv[i], settings);
+    compose(argv[1], argv[2], settings);
+  } catch (const std::exception &error) {
+    std::cerr << "compose: " << error.what() << '\n';
+    return 1;
+  }
+}

@@ -1,0 +1,71 @@
+# Tests the compose command, whose full path is the argument. Its images are gray, and each pixel's
+# three bytes are one letter, so that a sheet can be read as text.
+set -e
+
+compose=$1
+work=$(mktemp -d)
+trap 'rm -r "$work"' EXIT
+cd "$work"
+
+image() { printf 'P6\n# a comment\n%s\n255\n' "$1"; printf %s "$2" | sed 's/./&&&/g'; }
+
+# Prints a sheet's rows on one line, with . for paper and # for a mark.
+letters() {
+  width=$(head -n 2 "$1" | tail -n 1 | cut -d ' ' -f 1)
+  tail -n +4 "$1" | LC_ALL=C tr '\377\000' '.#' | sed 's/\(.\)\1\1/\1/g' | fold -w "$width" | paste -s -d ' '
+}
+
+same() { [ "$1" = "$2" ] || { printf 'got:      %s\nexpected: %s\n' "$1" "$2"; exit 1; }; }
+
+# Composes the deck in the first argument, and prints the output and the exit code.
+run() {
+  printf '%b' "$1" > deck.txt
+  shift
+  rm -rf out
+  code=0
+  output=$("$compose" deck.txt out sheet-width=4 sheet-height=7 card-width=2 card-height=3 \
+    bleed=0 margin=0 mark-length=0 "$@" 2>&1) || code=$?
+  echo "$output ($code)"
+}
+
+image '2 3' ABCDEF > front.ppm
+image '2 3' abcdef > back.ppm
+image '3 2' UVWXYZ > 'wide one.ppm'
+image '2 3' ABCDE > short.ppm
+image '2 2' ABCD > square.ppm
+
+same "$(run '# cards\n\n4 front.ppm back.ppm\r\n1 "wide one.ppm" back.ppm')" '2 sheets (0)'
+same "$(letters out/0001-front.ppm)" 'ABAB CDCD EFEF ABAB CDCD EFEF ....'
+same "$(letters out/0002-front.ppm)" 'WZ.. VY.. UX.. .... .... .... ....'
+same "$(letters out/0002-back.ppm)" '..ab ..cd ..ef .... .... .... ....'
+same "$("$compose" deck.txt out 2>&1)" "compose: out isn't empty"
+
+one='1 front.ppm back.ppm'
+same "$(run "$one" flip=short-edge)" '1 sheet (0)'
+same "$(letters out/0001-back.ppm)" '.... .... .... .... fe.. dc.. ba..'
+same "$(run "$one" rotation=sideways)" '1 sheet (0)'
+same "$(letters out/0001-front.ppm)" 'ECA. FDB. .... .... .... .... ....'
+same "$(letters out/0001-back.ppm)" '.bdf .ace .... .... .... .... ....'
+same "$(run "$one" sheet-width=8 sheet-height=9 bleed=1 mark-length=1 mark-thickness=1 mark-clearance=1)" '1 sheet (0)'
+same "$(letters out/0001-front.ppm)" \
+  '..#..#.. ........ #.AABB.# ..AABB.. ..CCDD.. ..EEFF.. #.EEFF.# ........ ..#..#..'
+
+# Red, green and blue keep their order.
+printf 'P6\n1 1\n255\n\nG\377' > color.ppm
+same "$(run '1 color.ppm color.ppm' sheet-width=1 sheet-height=1 card-width=1 card-height=1)" '1 sheet (0)'
+cmp color.ppm out/0001-front.ppm
+
+same "$(run '')" '0 sheets (0)'
+same "$(run '1 front.ppm')" 'compose: line 1: expected COPIES FRONT BACK (1)'
+same "$(run '1x front.ppm back.ppm')" 'compose: line 1: bad number: 1x (1)'
+same "$(run '-1 front.ppm back.ppm')" 'compose: line 1: the number of copies is negative (1)'
+same "$(run '1 lost.ppm back.ppm')" "compose: line 1: lost.ppm can't be opened (1)"
+same "$(run '1 deck.txt back.ppm')" "compose: line 1: deck.txt isn't an 8-bit binary PPM file (1)"
+same "$(run '1 front.ppm square.ppm')" "compose: line 1: a face isn't the size of the card (1)"
+same "$(run "$one" flip=over)" 'compose: unknown option: flip=over (1)'
+same "$(run "$one" bleed=2)" 'compose: no card fits inside the margin, with its bleed and its marks (1)'
+
+# A failure leaves no half-written sheet.
+same "$(run '6 front.ppm back.ppm\n1 short.ppm back.ppm')" \
+  "compose: line 2: short.ppm can't be read to its last row (1)"
+same "$(echo out/*)" 'out/0001-back.ppm out/0001-front.ppm'

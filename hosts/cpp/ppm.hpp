@@ -1,0 +1,108 @@
+// Reads and writes 8-bit binary PPM files a row at a time. A pixel is 0xRRGGBB.
+#pragma once
+
+#include <cctype>
+#include <cstdint>
+#include <filesystem>
+#include <fstream>
+#include <limits>
+#include <span>
+#include <stdexcept>
+#include <vector>
+
+namespace ppm {
+
+using Path = std::filesystem::path;
+
+[[noreturn]] inline void fail(const Path &path, const char *problem) {
+  throw std::runtime_error(path.string() + " " + problem);
+}
+
+class Reader {
+ public:
+  std::int64_t width, height;
+
+  explicit Reader(const Path &path) : path_(path), file_(path, std::ios::binary) {
+    if (!file_) fail(path_, "can't be opened");
+    const bool has_magic = file_.get() == 'P' && file_.get() == '6';
+    width = read_number();
+    height = read_number();
+    if (!has_magic || read_number() != 255 || !std::isspace(file_.get())) {
+      fail(path_, "isn't an 8-bit binary PPM file");
+    }
+  }
+
+  // The row lasts until the next call.
+  std::span<const std::uint32_t> read_row() {
+    bytes_.resize(3 * width);
+    row_.resize(width);
+    file_.read(reinterpret_cast<char *>(bytes_.data()), bytes_.size());
+    if (!file_) fail(path_, "can't be read to its last row");
+    const unsigned char *rgb = bytes_.data();
+    for (auto &pixel : row_) {
+      pixel = rgb[0] << 16 | rgb[1] << 8 | rgb[2];
+      rgb += 3;
+    }
+    return row_;
+  }
+
+ private:
+  std::int64_t read_number() {
+    while ((file_ >> std::ws).peek() == '#') {
+      file_.ignore(std::numeric_limits<std::streamsize>::max(), '\n');
+    }
+    std::int64_t number = 0;
+    file_ >> number;
+    return number;
+  }
+
+  Path path_;
+  std::ifstream file_;
+  std::vector<unsigned char> bytes_;
+  std::vector<std::uint32_t> row_;
+};
+
+// Takes rows in any order. A file that's never finished is removed, so that it won't be printed.
+class Writer {
+ public:
+  Writer(const Path &path, std::int64_t width, std::int64_t height)
+      : path_(path), file_(path, std::ios::binary) {
+    if (!file_) fail(path_, "can't be created");
+    file_ << "P6\n" << width << ' ' << height << "\n255\n";
+    first_row_ = file_.tellp();
+  }
+
+  ~Writer() {
+    if (is_finished_) return;
+    file_.close();
+    std::error_code ignored;  // Another error is already on its way to the user.
+    std::filesystem::remove(path_, ignored);
+  }
+
+  void write_row(std::int64_t y, std::span<const std::uint32_t> row) {
+    bytes_.resize(3 * row.size());
+    char *rgb = bytes_.data();
+    for (auto pixel : row) {
+      *rgb++ = static_cast<char>(pixel >> 16);
+      *rgb++ = static_cast<char>(pixel >> 8);
+      *rgb++ = static_cast<char>(pixel);
+    }
+    file_.seekp(first_row_ + y * std::ssize(bytes_));
+    if (!file_.write(bytes_.data(), bytes_.size())) fail(path_, "can't be written");
+  }
+
+  void finish() {
+    file_.close();
+    if (!file_) fail(path_, "can't be written");
+    is_finished_ = true;
+  }
+
+ private:
+  Path path_;
+  std::ofstream file_;
+  std::streamoff first_row_;
+  std::vector<char> bytes_;
+  bool is_finished_ = false;
+};
+
+}  // namespace ppm
