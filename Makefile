@@ -2,7 +2,7 @@
 CFLAGS = -O2
 CXXFLAGS = -std=c++20 -O2 -Wall -Wextra
 
-all: dist/compose dist/cardsheet_test
+all: dist/compose dist/sample_deck dist/cardsheet_test
 
 # The generated C goes into the archive too, so that a caller links just one file.
 dist/libcardsheet.a: $(wildcard *.stet)

@@ -5,3 +5,9 @@ set -e
 make --always-make
 dist/cardsheet_test
 sh hosts/cpp/compose_test.sh "$PWD/dist/compose"
+
+# The demo in README.md.
+demo=$(mktemp -d)
+trap 'rm -r "$demo"' EXIT
+dist/sample_deck "$demo/deck"
+[ "$(dist/compose "$demo/deck/deck.txt" "$demo/sheets")" = "2 sheets" ]
