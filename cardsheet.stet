@@ -47,6 +47,10 @@ pub type Composer {
   // Whether strips go out without waiting to be filled, until the last card's sheet has ended.
   is_flushing: Bool = false,
 }
+  claim @strip.columns == @layout.across.count and sheet.all_fit(@layout, @strip.cards)
+  claim if @incoming is some(card) {
+    sheet.fits(@layout, card.front.face) and sheet.fits(@layout, card.back.face)
+  }
 
 export fn Composer.new(settings: Settings) -> Composer fails BadSettings {
   layout = Layout(settings)
@@ -118,6 +122,16 @@ export fn Composer.flush(edit self) fails Refusal {
 // and leaves them alone, if that takes more cards or a flush.
 export fn Composer.next_rows(edit self, edit front: [Pixel], edit back: [Pixel]) -> RowPlace?
     fails Refusal {
+  // Each front has its own back behind it, and a place with no card is blank on both sides.
+  claim if succeeds and result is some(place) {
+    sheet.shows_both_sides(@layout, old @strip.cards, old @cursor.strip, place.front_y, front, back)
+      and if @layout.flips_left_to_right {
+        place.back_y == place.front_y
+      } else {
+        place.front_y + place.back_y == @layout.down.sheet - 1
+      }
+  }
+
   if front.size != @layout.across.sheet or back.size != front.size { fail :wrong_row_size }
   if not @has_rows() { return none }
 

@@ -30,6 +30,64 @@ pub fn Cursor.next(self, layout: Layout) -> Cursor {
   Cursor { ..self, strip: @strip + Int(@ends_strip(layout)), y: @y + 1 }
 }
 
+pub spec fn fits(layout: Layout, face: Face) -> Bool {
+  face.width == layout.across.card and face.height == layout.down.card
+}
+
+pub spec fn all_fit(layout: Layout, cards: [Frozen<Artwork>]) -> Bool {
+  cards.size <= layout.across.count
+    and every card in cards { fits(layout, card.front) and fits(layout, card.back) }
+}
+
+// Whether a pixel is within a place's artwork or its bleed.
+spec fn is_in_place(layout: Layout, column: Length, strip: Length, x: Length, y: Length) -> Bool {
+  layout.across.distance_from(column, x) <= layout.across.bleed
+    and layout.down.distance_from(strip, y) <= layout.down.bleed
+}
+
+// Whether a row, as seen from the front, has that side of each card in its place with its edges
+// extended, and only paper and marks anywhere else.
+spec fn shows(
+  layout: Layout,
+  cards: [Frozen<Artwork>],
+  side: Side,
+  strip: Length,
+  y: Length,
+  row: [Pixel],
+) -> Bool {
+  every x in 0..row.size {
+    every column in 0..cards.size {
+      if is_in_place(layout, column, strip, x, y) {
+        row[x]
+          == cards[column].face(side)
+            .row(layout.down.nearest_pixel(strip, y))[layout.across.nearest_pixel(column, x)]
+      }
+    }
+      and (row[x] == marks.pixel_at(layout, x, y)
+        or any column in 0..cards.size { is_in_place(layout, column, strip, x, y) })
+  }
+}
+
+// Whether the same cards are in the same places on both sides, once the sheet is flipped.
+pub spec fn shows_both_sides(
+  layout: Layout,
+  cards: [Frozen<Artwork>],
+  strip: Length,
+  y: Length,
+  front: [Pixel],
+  back: [Pixel],
+) -> Bool {
+  shows(layout, cards, :front, strip, y, front)
+    and shows(
+      layout,
+      cards,
+      :back,
+      strip,
+      y,
+      if layout.flips_left_to_right { back.reversed() } else { back },
+    )
+}
+
 // Paints row `y` of the front, and the row of the back that lies against it. `cards` are those of
 // the strip with that number.
 pub fn paint_rows(
@@ -41,6 +99,9 @@ pub fn paint_rows(
   edit back: [Pixel],
 ) {
   require front.size == layout.across.sheet, back.size == layout.across.sheet
+  proved require all_fit(layout, cards)
+
+  claim shows_both_sides(layout, cards, strip, y, front, back)
 
   // Both sides are painted in the front's coordinates, and then the whole back is flipped, so they
   // line up even if the grid is a pixel off center.
@@ -63,6 +124,9 @@ fn paint_side(
   edit row: [Pixel],
 ) {
   require row.size == layout.across.sheet
+  proved require all_fit(layout, cards)
+
+  claim shows(layout, cards, side, strip, y, row)
 
   Layout { across, down, .. } = layout
   marks.paint_row(layout, y, edit row)
@@ -70,6 +134,8 @@ fn paint_side(
 
   artwork_y = down.nearest_pixel(strip, y)
   for column, card in cards {
+    invariant shows(layout, cards[..column], side, strip, y, row)
+
     paint_with_bleed(
       card.face(side).row(artwork_y),
       across.card_start(column),
@@ -81,6 +147,15 @@ fn paint_side(
 
 // Copies a row of artwork to `start`, and repeats its first and last pixels outward.
 fn paint_with_bleed(artwork: [Pixel], start: Length, bleed: Length, edit row: [Pixel]) {
+  claim every x in 0..row.size {
+    row[x]
+      == if start - bleed <= x < start + artwork.size + bleed {
+        artwork[(x - start).clamp(0, artwork.size - 1)]
+      } else {
+        (old row)[x]
+      }
+  }
+
   end = start + artwork.size
   row[start - bleed..start].fill(artwork[0])
   row[start..end].copy_from(artwork)
