@@ -5,7 +5,7 @@
 
 import ./face { Builder, Turn }
 import ./layout { BadSettings, Layout, Pixel, Settings }
-import ./sheet { Artwork, Side }
+import ./sheet { Artwork, Cursor, Side }
 import ./strip { Copies, Strip }
 
 pub data ImageSize { width: Int, height: Int }
@@ -43,14 +43,18 @@ pub type Composer {
   strip: Strip<Artwork>,
   incoming: Incoming? = none,
   // The next row to be collected.
-  cursor: sheet.Cursor = sheet.Cursor {},
+  cursor: Cursor = Cursor {},
   // Whether strips go out without waiting to be filled, until the last card's sheet has ended.
   is_flushing: Bool = false,
 }
+  claim @cursor.is_valid(@layout)
   claim @strip.columns == @layout.across.count and sheet.all_fit(@layout, @strip.cards)
   claim if @incoming is some(card) {
     sheet.fits(@layout, card.front.face) and sheet.fits(@layout, card.back.face)
   }
+  claim if @is_flushing { @incoming is none and has_unfinished_sheet(@cursor, @strip) }
+  // No more than a strip of cards is held, counting the one that's arriving.
+  claim @strip.cards.size + Int(@incoming is not none) <= @layout.across.count
 
 export fn Composer.new(settings: Settings) -> Composer fails BadSettings {
   layout = Layout(settings)
@@ -68,6 +72,10 @@ export fn Composer.grid(self) -> Grid {
 // Begins a card. A face whose width and height are swapped is turned to fit.
 export fn Composer.begin_card(edit self, copies: Int, front: ImageSize, back: ImageSize)
     fails Refusal {
+  claim if fails { identical(self, old self) }
+  claim if succeeds { @incoming is some(card) and card.copies == copies }
+  claim identical(self, Composer { ..old self, incoming: @incoming })
+
   if @incoming is not none { fail :card_unfinished }
   if @has_rows() { fail :rows_waiting }
   if copies < 0 { fail :negative_copies }
@@ -97,6 +105,18 @@ fn turn_for(layout: Layout, size: ImageSize) -> Turn? {
 // Copies in the next row of a face, from the top down. The rows of the two faces can be mixed in
 // any order, and the card is finished once both have all of theirs.
 export fn Composer.push_row(edit self, side: Side, row: [Pixel]) fails Refusal {
+  claim if fails { identical(self, old self) }
+  claim @cursor == old @cursor
+
+  // A card's copies join the queue once, with its last row.
+  claim if old @incoming is some(begun) {
+    if @incoming is some(unfinished) {
+      unfinished.copies == begun.copies and identical(@strip, old @strip)
+    } else {
+      @strip.queue_size() == (old @strip).queue_size() + begun.copies
+    }
+  }
+
   edit card = @incoming else fail :unexpected_row
   edit builder = if side is :front { card.front } else { card.back }
   if builder.is_complete() { fail :unexpected_row }
@@ -114,14 +134,23 @@ export fn Composer.cancel_card(edit self) { @incoming = none }
 
 // Pads the last sheet with blanks, so that `next_rows` gives the rest of it.
 export fn Composer.flush(edit self) fails Refusal {
+  claim fails == (old @incoming is not none)
+  claim if fails { identical(self, old self) } else { @is_flushed() }
+  claim identical(self, Composer { ..old self, is_flushing: @is_flushing })
+
   if @incoming is not none { fail :card_unfinished }
-  @is_flushing = @has_unfinished_sheet()
+  @is_flushing = has_unfinished_sheet(@cursor, @strip)
 }
 
 // Fills in the next row of the front, and the row of the back that lies against it. Returns none,
 // and leaves them alone, if that takes more cards or a flush.
 export fn Composer.next_rows(edit self, edit front: [Pixel], edit back: [Pixel]) -> RowPlace?
     fails Refusal {
+  claim fails == (front.size != @layout.across.sheet or back.size != @layout.across.sheet)
+  claim if fails or result is none {
+    identical(self, old self) and front == old front and back == old back
+  }
+
   // Each front has its own back behind it, and a place with no card is blank on both sides.
   claim if succeeds and result is some(place) {
     sheet.shows_both_sides(@layout, old @strip.cards, old @cursor.strip, place.front_y, front, back)
@@ -132,6 +161,27 @@ export fn Composer.next_rows(edit self, edit front: [Pixel], edit back: [Pixel])
       }
   }
 
+  // No row is skipped or repeated, and copies leave the queue just when their strip is finished.
+  claim if succeeds and result is some(place) {
+    strips = @cursor.strips_done(@layout) - (old @cursor).strips_done(@layout)
+    place.sheet == old @cursor.sheet
+      and place.front_y == old @cursor.y
+      and @cursor.rows_done(@layout) == (old @cursor).rows_done(@layout) + 1
+      and if strips == 0 {
+        identical(@strip, old @strip)
+      } else {
+        strips == 1 and @strip.queue_size() == (old @strip).queue_size() - old @strip.cards.size
+      }
+  }
+
+  // Only a flush lets out a strip with blanks, and then rows keep coming until nothing is
+  // unfinished.
+  claim if succeeds {
+    (result is not none) == ((old @strip).is_full() or old @is_flushing)
+  }
+
+  claim if (old self).is_flushed() { @is_flushed() }
+
   if front.size != @layout.across.sheet or back.size != front.size { fail :wrong_row_size }
   if not @has_rows() { return none }
 
@@ -139,10 +189,17 @@ export fn Composer.next_rows(edit self, edit front: [Pixel], edit back: [Pixel])
   sheet.paint_rows(@layout, @strip.cards, at.strip, at.y, edit front, edit back)
   if at.ends_strip(@layout) { @strip.advance() }
   @cursor = at.next(@layout)
-  @is_flushing = @is_flushing and @has_unfinished_sheet()
+  @is_flushing = @is_flushing and has_unfinished_sheet(@cursor, @strip)
   RowPlace { sheet: at.sheet, front_y: at.y, back_y: sheet.row_behind(@layout, at.y) }
 }
 
 fn Composer.has_rows(self) -> Bool { @strip.is_full() or @is_flushing }
 
-fn Composer.has_unfinished_sheet(self) -> Bool { @cursor.y > 0 or not @strip.cards.is_empty() }
+fn has_unfinished_sheet(cursor: Cursor, queue: Strip<Artwork>) -> Bool {
+  cursor.y > 0 or not queue.cards.is_empty()
+}
+
+// Whether every copy is either on a whole sheet already, or will be without any more cards.
+spec fn Composer.is_flushed(self) -> Bool {
+  @is_flushing or (@cursor.y == 0 and @strip.queue_size() == 0)
+}

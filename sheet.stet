@@ -25,7 +25,26 @@ pub fn Cursor.ends_strip(self, layout: Layout) -> Bool {
   @y + 1 == if @strip + 1 == down.count { down.sheet } else { down.bleed_end(@strip) }
 }
 
+// Whether the row is on the sheet, below the strip before its own, and above the strip after it. So
+// no row of a card is painted while another strip's cards are held.
+pub spec fn Cursor.is_valid(self, layout: Layout) -> Bool {
+  down = layout.down
+  @y < down.sheet
+    and @strip < down.count
+    and (@strip == 0 or down.bleed_end(@strip - 1) <= @y)
+    and (@strip == down.count - 1 or @y < down.bleed_end(@strip))
+}
+
+pub spec fn Cursor.rows_done(self, layout: Layout) -> Int { @sheet * layout.down.sheet + @y }
+pub spec fn Cursor.strips_done(self, layout: Layout) -> Int { @sheet * layout.down.count + @strip }
+
 pub fn Cursor.next(self, layout: Layout) -> Cursor {
+  proved require @is_valid(layout)
+
+  claim result.is_valid(layout)
+  claim result.rows_done(layout) == @rows_done(layout) + 1
+  claim result.strips_done(layout) == @strips_done(layout) + Int(@ends_strip(layout))
+
   if @y + 1 == layout.down.sheet { return Cursor { sheet: @sheet + 1 } }
   Cursor { ..self, strip: @strip + Int(@ends_strip(layout)), y: @y + 1 }
 }
