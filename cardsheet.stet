@@ -3,6 +3,9 @@
 // For each card, call `begin_card`, then `push_row` for each row of both faces, and then
 // `next_rows` until it has no more. After the last card, call `flush`, and `next_rows` again.
 
+// A panic would cost the caller its job, so every index and sum is proved.
+must only panic explicitly
+
 import ./face { Builder, Turn }
 import ./layout { BadSettings, Layout, Pixel, Settings }
 import ./sheet { Artwork, Cursor, Side }

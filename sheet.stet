@@ -45,7 +45,10 @@ pub fn Cursor.next(self, layout: Layout) -> Cursor {
   claim result.rows_done(layout) == @rows_done(layout) + 1
   claim result.strips_done(layout) == @strips_done(layout) + Int(@ends_strip(layout))
 
-  if @y + 1 == layout.down.sheet { return Cursor { sheet: @sheet + 1 } }
+  if @y + 1 == layout.down.sheet {
+    return Cursor { sheet: Size.of(@sheet + 1) else panic("no job lasts for 2^56 sheets") }
+  }
+
   Cursor { ..self, strip: @strip + Int(@ends_strip(layout)), y: @y + 1 }
 }
 
@@ -166,6 +169,8 @@ fn paint_side(
 
 // Copies a row of artwork to `start`, and repeats its first and last pixels outward.
 fn paint_with_bleed(artwork: [Pixel], start: Length, bleed: Length, edit row: [Pixel]) {
+  require artwork.size > 0, bleed <= start, start + artwork.size + bleed <= row.size
+
   claim every x in 0..row.size {
     row[x]
       == if start - bleed <= x < start + artwork.size + bleed {
