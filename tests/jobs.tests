@@ -83,6 +83,45 @@ test "the sheets are those of the plain composer" {
   expect compose(settings, deck) == plain.compose(settings, deck)
 }
 
+// Pushes that many of a card's rows, choosing a side at random for each.
+fn push_mixed(edit composer: Composer, order: Order, rows: Int, edit rng: random.Rng) {
+  composer.begin_card(order.copies, size_of(order.card.front), size_of(order.card.back))
+  var front = order.card.front[..], back = order.card.back[..]
+  for _ in 0..rows {
+    if rng.below(front.size + back.size) < front.size {
+      composer.push_row(:front, front[0])
+      front = front[1..]
+    } else {
+      composer.push_row(:back, back[0])
+      back = back[1..]
+    }
+  }
+}
+
+test "mixed rows, canceled cards and a flush between decks give each deck's own sheets" {
+  var rng = random.new(each(0..500))
+  settings = random_settings(edit rng)
+  var composer = Composer(settings) catch :card_does_not_fit { return }
+  var sheets = List<Pair>(), expected = List<Pair>()
+  for _ in 0..3 {
+    deck = random_deck(edit rng, settings)
+    expected.append(plain.compose(settings, deck) else panic("a card fits"))
+    for order in deck {
+      collect(edit composer, settings, edit sheets)
+      rows = order.card.front.size + order.card.back.size
+      too_few = rng.below(rows)
+      push_mixed(edit composer, order, too_few, edit rng)
+      composer.cancel_card()
+      push_mixed(edit composer, order, rows, edit rng)
+    }
+
+    composer.flush()  // The last card's rows haven't been collected yet.
+  }
+
+  collect(edit composer, settings, edit sheets)
+  expect sheets == expected
+}
+
 // Cuts a sheet into strips, between each pair of marks at its left edge.
 fn cut_strips(image: Image, guide: Image) -> List<Image> {
   edge = guide.filter_map(row => row.find(ink)).min() else panic("the sheet has no marks")
