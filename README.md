@@ -65,6 +65,7 @@ int main() {
   its short edge, the back comes out from the bottom up.
 - A face can be pushed with its width and height swapped, and is turned to fit.
 - A bad setting throws `BadSettings`. A call that's out of turn, or has a wrong size, throws `Refused`.
+- Running out of memory throws `std::bad_alloc`, and loses the job.
 - The generated dist/c/cardsheet.h describes every setting and call. hosts/cpp/compose.cpp is a whole
   caller.
 
