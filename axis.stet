@@ -25,7 +25,7 @@ pub fn Axis.fit(sheet: Extent, card: Extent, bleed: Length, gap: Length, border:
     axis.sheet == sheet and axis.card == card and axis.bleed == bleed and axis.gap == gap
   }
 
-  claim if result is some(axis) { axis.keeps_clear(border) }
+  claim if result is some(axis) { axis.keeps_clear(border) and axis.is_centered() }
 
   // There's no room for one more.
   claim if result is some(axis) {
@@ -40,6 +40,12 @@ pub fn Axis.fit(sheet: Extent, card: Extent, bleed: Length, gap: Length, border:
 
 pub spec fn Axis.keeps_clear(self, border: Int) -> Bool {
   @start >= border and @bleed_end(@count - 1) <= @sheet - border
+}
+
+// An odd pixel goes to the far end.
+pub spec fn Axis.is_centered(self) -> Bool {
+  used = @count * (@card + 2 * @bleed) + (@count - 1) * @gap
+  0 <= @sheet - used - 2 * @start <= 1
 }
 
 fn Axis.pitch(self) -> Int { @card + 2 * @bleed + @gap }

@@ -58,13 +58,28 @@ pub type Composer {
   claim if @is_flushing { @incoming is none and has_unfinished_sheet(@cursor, @strip) }
   // No more than a strip of cards is held, counting the one that's arriving.
   claim @strip.cards.size + Int(@incoming is not none) <= @layout.across.count
+  // The settings last for the whole job.
+  claim every method { @layout == old @layout }
 
 export fn Composer.new(settings: Settings) -> Composer fails BadSettings {
+  claim succeeds == settings.are_good()
+  claim if succeeds { result.layout.follows(settings) }
+
+  // It's at the top of the first sheet, and holds nothing.
+  claim if succeeds {
+    result.cursor.rows_done(result.layout) == 0
+      and result.strip.queue_size() == 0
+      and result.incoming is none
+  }
+
   layout = Layout(settings)
   Composer { layout, strip: Strip.new(layout.across.count) }
 }
 
 export fn Composer.grid(self) -> Grid {
+  claim result.columns == @layout.across.count and result.strips == @layout.down.count
+  claim result.is_sideways == @layout.is_sideways
+
   Grid {
     columns: @layout.across.count,
     strips: @layout.down.count,

@@ -71,6 +71,9 @@ pub fn Layout.new(settings: Settings) -> Layout fails BadSettings {
     result.across.keeps_clear(settings.margin) and result.down.keeps_clear(settings.margin)
   }
 
+  claim succeeds == settings.are_good()
+  claim if succeeds { result.follows(settings) }
+
   upright = arrange(settings, is_sideways: false)
   sideways = arrange(settings, is_sideways: true)
   chosen = match settings.rotation {
@@ -88,6 +91,12 @@ fn capacity(layout: Layout?) -> Int {
 
 // Returns none if no card fits that way round.
 fn arrange(settings: Settings, is_sideways: Bool) -> Layout? fails BadSettings {
+  claim succeeds == settings.are_in_range()
+  claim if succeeds { capacity(result) == settings.places(is_sideways) }
+  claim if succeeds and result is some(layout) {
+    layout.is_sideways == is_sideways and layout.is_arranged_for(settings)
+  }
+
   sheet_width = Extent.of(settings.sheet_width) else fail :bad_size
   sheet_height = Extent.of(settings.sheet_height) else fail :bad_size
   card_width = Extent.of(settings.card_width) else fail :bad_size
@@ -125,3 +134,95 @@ pub fn MarkStyle.overhang(self) -> Extent { @thickness.ceil_div(2) }
 
 // Returns how far the marks stick out past a bleed. A thick one can do that by its side.
 fn MarkStyle.reach(self, bleed: Length) -> Size { max(@clearance + @length, @overhang() - bleed) }
+
+// The rest of this file says what the settings ask for. It's for claims, and calls none of the code
+// above, so that one slip can't change both.
+
+// Whether a job can be made with these settings.
+pub spec fn Settings.are_good(self) -> Bool {
+  @are_in_range() and @places(@call_for_sideways()) > 0
+}
+
+spec fn Settings.are_in_range(self) -> Bool {
+  are_from(1, [@sheet_width, @sheet_height, @card_width, @card_height])
+    and are_from(0, [@bleed, @gap, @margin])
+    and (@marks.length == 0 or are_from(1, [@marks.length, @marks.thickness, @marks.clearance]))
+}
+
+spec fn are_from(least: Int, lengths: [Int]) -> Bool {
+  every length in lengths { least <= length <= 1 << 28 }
+}
+
+// The space that the margin and the marks need, between the sheet's edge and a bleed.
+pub spec fn Settings.border(self) -> Int {
+  if @marks.length == 0 { return @margin }
+  @margin + max(@marks.clearance + @marks.length, (@marks.thickness + 1) / 2 - @bleed)
+}
+
+// The most cards that fit in a line.
+spec fn Settings.most_along(self, sheet: Int, card: Int) -> Int {
+  pitch = card + 2 * @bleed + @gap
+  if pitch > 0 { max(sheet - 2 * @border() + @gap, 0) / pitch } else { 0 }
+}
+
+// The most cards that fit on a sheet, that way round.
+spec fn Settings.places(self, is_sideways: Bool) -> Int {
+  if is_sideways {
+    @most_along(@sheet_width, @card_height) * @most_along(@sheet_height, @card_width)
+  } else {
+    @most_along(@sheet_width, @card_width) * @most_along(@sheet_height, @card_height)
+  }
+}
+
+spec fn Settings.call_for_sideways(self) -> Bool {
+  @rotation is :sideways or (@rotation is :best_fit and @places(true) > @places(false))
+}
+
+// Whether the sheet is turned over around its left edge, and not its top one.
+pub spec fn Settings.turn_like_a_page(self) -> Bool {
+  match @flip {
+    :long_edge => @sheet_height >= @sheet_width
+    :short_edge => @sheet_height < @sheet_width
+  }
+}
+
+// The size of a cut card that's held upright.
+pub spec fn Layout.card_width(self) -> Int {
+  if @is_sideways { @down.card } else { @across.card }
+}
+
+pub spec fn Layout.card_height(self) -> Int {
+  if @is_sideways { @across.card } else { @down.card }
+}
+
+// Whether this is the grid that the settings ask for. It leaves no field free.
+pub spec fn Layout.follows(self, settings: Settings) -> Bool {
+  @is_sideways == settings.call_for_sideways() and @is_arranged_for(settings)
+}
+
+spec fn Layout.is_arranged_for(self, settings: Settings) -> Bool {
+  @card_width() == settings.card_width
+    and @card_height() == settings.card_height
+    and is_line_for(@across, settings, settings.sheet_width)
+    and is_line_for(@down, settings, settings.sheet_height)
+    and is_style_for(@marks, settings.marks)
+    and @paper == settings.paper
+    and @flips_left_to_right == settings.turn_like_a_page()
+}
+
+spec fn is_line_for(line: Axis, settings: Settings, sheet: Int) -> Bool {
+  line.sheet == sheet
+    and line.bleed == settings.bleed
+    and line.gap == settings.gap
+    and line.count == settings.most_along(sheet, line.card)
+    and line.is_centered()
+    and line.keeps_clear(settings.border())
+}
+
+spec fn is_style_for(style: MarkStyle?, marks: Marks) -> Bool {
+  checked = style else return marks.length == 0
+  checked.length == marks.length
+    and checked.thickness == marks.thickness
+    and checked.clearance == marks.clearance
+    and checked.color == marks.color
+}
