@@ -94,6 +94,18 @@ export fn Composer.begin_card(edit self, copies: Int, front: ImageSize, back: Im
   claim if succeeds { @incoming is some(card) and card.copies == copies }
   claim identical(self, Composer { ..old self, incoming: @incoming })
 
+  // A good card is always accepted in its turn, and a refusal gives a true reason.
+  spec is_busy = old @incoming is not none
+  spec is_waiting = (old self).has_rows_waiting()
+  spec has_right_size = is_card_size(old @layout, front) and is_card_size(old @layout, back)
+
+  claim succeeds == (not is_busy and not is_waiting and copies >= 0 and has_right_size)
+  claim succeeds
+    or (fails :card_unfinished and is_busy)
+    or (fails :rows_waiting and is_waiting)
+    or (fails :negative_copies and copies < 0)
+    or (fails :wrong_face_size and not has_right_size)
+
   if @incoming is not none { fail :card_unfinished }
   if @has_rows() { fail :rows_waiting }
   if copies < 0 { fail :negative_copies }
@@ -148,11 +160,15 @@ export fn Composer.push_row(edit self, side: Side, row: [Pixel]) fails Refusal {
 }
 
 // Forgets an unfinished card, if there is one, such as one whose file couldn't be read to its end.
-export fn Composer.cancel_card(edit self) { @incoming = none }
+export fn Composer.cancel_card(edit self) {
+  claim identical(self, Composer { ..old self, incoming: none })
+
+  @incoming = none
+}
 
 // Pads the last sheet with blanks, so that `next_rows` gives the rest of it.
 export fn Composer.flush(edit self) fails Refusal {
-  claim fails == (old @incoming is not none)
+  claim if old @incoming is none { succeeds } else { fails :card_unfinished }
   claim if fails { identical(self, old self) } else { @is_flushed() }
   claim identical(self, Composer { ..old self, is_flushing: @is_flushing })
 
@@ -165,6 +181,7 @@ export fn Composer.flush(edit self) fails Refusal {
 export fn Composer.next_rows(edit self, edit front: [Pixel], edit back: [Pixel]) -> RowPlace?
     fails Refusal {
   claim fails == (front.size != @layout.across.sheet or back.size != @layout.across.sheet)
+  claim succeeds or fails :wrong_row_size
   claim if fails or result is none {
     identical(self, old self) and front == old front and back == old back
   }
@@ -194,10 +211,7 @@ export fn Composer.next_rows(edit self, edit front: [Pixel], edit back: [Pixel])
 
   // Only a flush lets out a strip with blanks, and then rows keep coming until nothing is
   // unfinished.
-  claim if succeeds {
-    (result is not none) == ((old @strip).is_full() or old @is_flushing)
-  }
-
+  claim if succeeds { (result is not none) == (old self).has_rows_waiting() }
   claim if (old self).is_flushed() { @is_flushed() }
 
   if front.size != @layout.across.sheet or back.size != front.size { fail :wrong_row_size }
@@ -220,4 +234,14 @@ fn has_unfinished_sheet(cursor: Cursor, queue: Strip<Artwork>) -> Bool {
 // Whether every copy is either on a whole sheet already, or will be without any more cards.
 spec fn Composer.is_flushed(self) -> Bool {
   @is_flushing or (@cursor.y == 0 and @strip.queue_size() == 0)
+}
+
+spec fn Composer.has_rows_waiting(self) -> Bool {
+  @strip.queue_size() >= @layout.across.count or @is_flushing
+}
+
+// Whether a face is the size of the card, either way round.
+spec fn is_card_size(layout: Layout, size: ImageSize) -> Bool {
+  (size.width == layout.card_width() and size.height == layout.card_height())
+    or (size.width == layout.card_height() and size.height == layout.card_width())
 }
