@@ -6,7 +6,9 @@
 // A panic would cost the caller its job, so every index and sum is proved.
 must only panic explicitly
 
+import ./card { Card }
 import ./face { Builder, Turn }
+import ./image { Image }
 import ./layout { BadSettings, Layout, Pixel, Settings }
 import ./sheet { Artwork, Cursor, Side }
 import ./strip { Copies, Strip }
@@ -40,6 +42,10 @@ pub type Refusal =
 
 // A card whose rows are still arriving.
 type Incoming { front: Builder, back: Builder, copies: Copies }
+  claim not @front.is_mirrored and @back.is_mirrored
+
+// What has been pushed so far.
+spec fn Incoming.pushed(self) -> Card { Card { front: @front.image(), back: @back.image() } }
 
 pub type Composer {
   layout: Layout,
@@ -53,8 +59,9 @@ pub type Composer {
   claim @cursor.is_valid(@layout)
   claim @strip.columns == @layout.across.count and sheet.all_fit(@layout, @strip.cards)
   claim if @incoming is some(card) {
-    sheet.fits(@layout, card.front.face) and sheet.fits(@layout, card.back.face)
+    is_turned_to_fit(@layout, card.front) and is_turned_to_fit(@layout, card.back)
   }
+  claim if @incoming is some(card) { not card.pushed().is_whole() }
   claim if @is_flushing { @incoming is none and has_unfinished_sheet(@cursor, @strip) }
   // No more than a strip of cards is held, counting the one that's arriving.
   claim @strip.cards.size + Int(@incoming is not none) <= @layout.across.count
@@ -91,7 +98,15 @@ export fn Composer.grid(self) -> Grid {
 export fn Composer.begin_card(edit self, copies: Int, front: ImageSize, back: ImageSize)
     fails Refusal {
   claim if fails { identical(self, old self) }
-  claim if succeeds { @incoming is some(card) and card.copies == copies }
+  claim if succeeds {
+    @incoming is some(card)
+      and card.copies == copies
+      and card.pushed() == Card {
+        front: Image { width: front.width, height: front.height, rows: [] },
+        back: Image { width: back.width, height: back.height, rows: [] },
+      }
+  }
+
   claim identical(self, Composer { ..old self, incoming: @incoming })
 
   // A good card is always accepted in its turn, and a refusal gives a true reason.
@@ -136,14 +151,31 @@ fn turn_for(layout: Layout, size: ImageSize) -> Turn? {
 // any order, and the card is finished once both have all of theirs.
 export fn Composer.push_row(edit self, side: Side, row: [Pixel]) fails Refusal {
   claim if fails { identical(self, old self) }
-  claim @cursor == old @cursor
+  claim @cursor == old @cursor and @is_flushing == old @is_flushing
 
-  // A card's copies join the queue once, with its last row.
-  claim if old @incoming is some(begun) {
-    if @incoming is some(unfinished) {
-      unfinished.copies == begun.copies and identical(@strip, old @strip)
+  // A good row is always accepted, and a refusal gives a true reason.
+  claim if old @incoming is some(begun) and not begun.pushed().face(side).is_whole() {
+    if row.size == begun.pushed().face(side).width { succeeds } else { fails :wrong_row_size }
+  } else {
+    fails :unexpected_row
+  }
+
+  // The row is added to that side. With its last row, the card's copies join the end of the queue.
+  claim if succeeds and old @incoming is some(begun) {
+    pushed = begun.pushed().with_row(side, row)
+    ahead = (old @strip).queue_size()
+    if pushed.is_whole() {
+      @incoming is none
+        and @strip.queue_size() == ahead + begun.copies
+        and every n in 0..ahead { identical(@strip.queued(n), (old @strip).queued(n)) }
+        and every n in ahead..ahead + begun.copies {
+          pushed.is_stored_as(@layout, @strip.queued(n))
+        }
     } else {
-      @strip.queue_size() == (old @strip).queue_size() + begun.copies
+      @incoming is some(unfinished)
+        and unfinished.pushed() == pushed
+        and unfinished.copies == begun.copies
+        and identical(@strip, old @strip)
     }
   }
 
@@ -244,4 +276,14 @@ spec fn Composer.has_rows_waiting(self) -> Bool {
 spec fn is_card_size(layout: Layout, size: ImageSize) -> Bool {
   (size.width == layout.card_width() and size.height == layout.card_height())
     or (size.width == layout.card_height() and size.height == layout.card_width())
+}
+
+// Whether a face fills its place, and is turned so that the cut card is the right way up.
+spec fn is_turned_to_fit(layout: Layout, builder: Builder) -> Bool {
+  is_upright = builder.image().width == layout.card_width()
+  sheet.fits(layout, builder.face) and match builder.turn {
+    :straight => is_upright != layout.is_sideways
+    :clockwise => is_upright and layout.is_sideways
+    :counterclockwise => not is_upright and not layout.is_sideways
+  }
 }
