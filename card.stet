@@ -18,6 +18,8 @@ pub spec fn Card.with_row(self, side: Side, row: [Pixel]) -> Card {
   }
 }
 
+pub spec fn Card.times(self, copies: Int) -> List<Card> { range_list(0, copies).map(_ => self) }
+
 pub spec fn Card.is_whole(self) -> Bool { @front.is_whole() and @back.is_whole() }
 
 // Returns the front's pixel and the one right behind it, on a cut card that's held upright.

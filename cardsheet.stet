@@ -55,7 +55,16 @@ pub type Composer {
   cursor: Cursor = Cursor {},
   // Whether strips go out without waiting to be filled, until the last card's sheet has ended.
   is_flushing: Bool = false,
+  // Every copy of every card that has been finished, in order. Only claims use this.
+  ordered: ProofOnly<List<Card>> = proof_only([]),
 }
+  // The queue holds the end of the order, with nothing lost, added or moved.
+  claim @printed() >= 0
+  claim every n in 0..@strip.queue_size() {
+    @ordered[@printed() + n].is_stored_as(@layout, @strip.queued(n))
+  }
+  // No card can join a strip once its rows have begun to come out.
+  claim @cursor.is_at_top_of_strip(@layout) or @has_rows_waiting()
   claim @cursor.is_valid(@layout)
   claim @strip.columns == @layout.across.count and sheet.all_fit(@layout, @strip.cards)
   claim if @incoming is some(card) {
@@ -75,7 +84,7 @@ export fn Composer.new(settings: Settings) -> Composer fails BadSettings {
   // It's at the top of the first sheet, and holds nothing.
   claim if succeeds {
     result.cursor.rows_done(result.layout) == 0
-      and result.strip.queue_size() == 0
+      and result.ordered.size == 0
       and result.incoming is none
   }
 
@@ -152,6 +161,7 @@ fn turn_for(layout: Layout, size: ImageSize) -> Turn? {
 export fn Composer.push_row(edit self, side: Side, row: [Pixel]) fails Refusal {
   claim if fails { identical(self, old self) }
   claim @cursor == old @cursor and @is_flushing == old @is_flushing
+  claim @printed() == (old self).printed()
 
   // A good row is always accepted, and a refusal gives a true reason.
   claim if old @incoming is some(begun) and not begun.pushed().face(side).is_whole() {
@@ -166,6 +176,7 @@ export fn Composer.push_row(edit self, side: Side, row: [Pixel]) fails Refusal {
     ahead = (old @strip).queue_size()
     if pushed.is_whole() {
       @incoming is none
+        and @ordered == old @ordered + pushed.times(begun.copies)
         and @strip.queue_size() == ahead + begun.copies
         and every n in 0..ahead { identical(@strip.queued(n), (old @strip).queued(n)) }
         and every n in ahead..ahead + begun.copies {
@@ -175,6 +186,7 @@ export fn Composer.push_row(edit self, side: Side, row: [Pixel]) fails Refusal {
       @incoming is some(unfinished)
         and unfinished.pushed() == pushed
         and unfinished.copies == begun.copies
+        and @ordered == old @ordered
         and identical(@strip, old @strip)
     }
   }
@@ -186,6 +198,7 @@ export fn Composer.push_row(edit self, side: Side, row: [Pixel]) fails Refusal {
 
   builder.add_row(row)
   if card.front.is_complete() and card.back.is_complete() {
+    @ordered = proof_only(@ordered + card.pushed().times(card.copies))
     Incoming { front, back, copies } = @incoming.take() else panic("a row was just added to it")
     @strip.add(Artwork { front: front.face, back: back.face }, copies)
   }
@@ -241,10 +254,21 @@ export fn Composer.next_rows(edit self, edit front: [Pixel], edit back: [Pixel])
       }
   }
 
+  // The copies that leave are those that were painted, and the rest keep their order.
+  spec gone = (old @strip).cards.size
+
+  claim @ordered == old @ordered and identical(@incoming, old @incoming)
+  claim if @cursor.strips_done(@layout) > (old @cursor).strips_done(@layout) {
+    @printed() == (old self).printed() + gone and every n in 0..@strip.queue_size() {
+      identical(@strip.queued(n), (old @strip).queued(gone + n))
+    }
+  }
+
   // Only a flush lets out a strip with blanks, and then rows keep coming until nothing is
   // unfinished.
   claim if succeeds { (result is not none) == (old self).has_rows_waiting() }
   claim if (old self).is_flushed() { @is_flushed() }
+  claim if @is_flushing { old @is_flushing }
 
   if front.size != @layout.across.sheet or back.size != front.size { fail :wrong_row_size }
   if not @has_rows() { return none }
@@ -265,8 +289,11 @@ fn has_unfinished_sheet(cursor: Cursor, queue: Strip<Artwork>) -> Bool {
 
 // Whether every copy is either on a whole sheet already, or will be without any more cards.
 spec fn Composer.is_flushed(self) -> Bool {
-  @is_flushing or (@cursor.y == 0 and @strip.queue_size() == 0)
+  @is_flushing or (@cursor.y == 0 and @printed() == @ordered.size)
 }
+
+// How many of the ordered copies have come out in full.
+spec fn Composer.printed(self) -> Int { @ordered.size - @strip.queue_size() }
 
 spec fn Composer.has_rows_waiting(self) -> Bool {
   @strip.queue_size() >= @layout.across.count or @is_flushing

@@ -35,6 +35,10 @@ pub spec fn Cursor.is_valid(self, layout: Layout) -> Bool {
     and (@strip == down.count - 1 or @y < down.bleed_end(@strip))
 }
 
+pub spec fn Cursor.is_at_top_of_strip(self, layout: Layout) -> Bool {
+  @y == if @strip == 0 { 0 } else { layout.down.bleed_end(@strip - 1) }
+}
+
 pub spec fn Cursor.rows_done(self, layout: Layout) -> Int { @sheet * layout.down.sheet + @y }
 pub spec fn Cursor.strips_done(self, layout: Layout) -> Int { @sheet * layout.down.count + @strip }
 
