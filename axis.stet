@@ -39,13 +39,23 @@ pub fn Axis.fit(sheet: Extent, card: Extent, bleed: Length, gap: Length, border:
 }
 
 pub spec fn Axis.keeps_clear(self, border: Int) -> Bool {
-  @start >= border and @bleed_end(@count - 1) <= @sheet - border
+  @start >= border and @first_pixel(@count - 1) + @card + @bleed <= @sheet - border
 }
 
 // An odd pixel goes to the far end.
 pub spec fn Axis.is_centered(self) -> Bool {
   used = @count * (@card + 2 * @bleed) + (@count - 1) * @gap
   0 <= @sheet - used - 2 * @start <= 1
+}
+
+// Where a card's artwork begins. This repeats `card_start` on purpose, so that claims can check it.
+pub spec fn Axis.first_pixel(self, index: Int) -> Int {
+  @start + index * (@bleed + @card + @bleed + @gap) + @bleed
+}
+
+// Whether a position is on a card's artwork, or no more than `reach` pixels outside it.
+pub spec fn Axis.is_within(self, index: Int, position: Int, reach: Int) -> Bool {
+  -reach <= position - @first_pixel(index) < @card + reach
 }
 
 fn Axis.pitch(self) -> Int { @card + 2 * @bleed + @gap }

@@ -1,8 +1,10 @@
 // Says what a card should look like, from the images that the caller pushed. Only claims use this.
 // It knows nothing of how the code turns and mirrors a face, so that one slip can't change both.
 
+import ./axis { Length }
 import ./image { Image }
 import ./layout { Layout, Pixel }
+import ./marks
 import ./sheet { Artwork, Side }
 
 pub spec data Card { front: Image, back: Image }
@@ -47,6 +49,91 @@ pub spec fn Card.is_stored_as(self, layout: Layout, artwork: Artwork) -> Bool {
   every y in 0..layout.down.card {
     every x in 0..layout.across.card {
       @pixels(layout, x, y) == (artwork.front.pixel(x, y), artwork.back.pixel(x, y))
+    }
+  }
+}
+
+// Returns what lies at a position within a place, where a bleed repeats the nearest edge. `cards`
+// fill the strip from the left, and a place that has none is blank.
+spec fn in_place(layout: Layout, cards: [Card], column: Int, x: Int, y: Int) -> (Pixel?, Pixel?) {
+  if column >= cards.size { return (layout.paper, layout.paper) }
+  cards[column].pixels(layout, x.clamp(0, layout.across.card - 1), y.clamp(0, layout.down.card - 1))
+}
+
+// Whether two rows are row `y` of a sheet's front, and the one against it, when `cards` are next in
+// line for that strip. This settles every pixel of both.
+pub spec fn are_printed(
+  layout: Layout,
+  cards: [Card],
+  strip: Int,
+  y: Length,
+  front: [Pixel],
+  back: [Pixel],
+) -> Bool {
+  Layout { across, down, .. } = layout
+  is_in_strip = down.is_within(strip, y, down.bleed)
+  every x in 0..across.sheet {
+    both =
+      (front.get(x), back.get(if layout.flips_left_to_right { across.sheet - 1 - x } else { x }))
+    if is_in_strip and any column in 0..across.count { across.is_within(column, x, across.bleed) } {
+      every column in 0..across.count {
+        if across.is_within(column, x, across.bleed) {
+          both == in_place(
+            layout,
+            cards,
+            column,
+            x - across.first_pixel(column),
+            y - down.first_pixel(strip),
+          )
+        }
+      }
+    } else {
+      both.0 == marks.pixel_at(layout, x, y) and both.1 == both.0
+    }
+  }
+}
+
+// Rows that show the stored artwork show the cards as they were pushed.
+pub proof fn stored_cards_are_printed(
+  layout: Layout,
+  cards: [Card],
+  stored: [Frozen<Artwork>],
+  strip: Length,
+  y: Length,
+  front: [Pixel],
+  back: [Pixel],
+) {
+  require strip < layout.down.count, sheet.all_fit(layout, stored)
+  require front.size == layout.across.sheet, back.size == layout.across.sheet
+  require stored.size == min(cards.size, layout.across.count)
+  require every column in 0..stored.size { cards[column].is_stored_as(layout, stored[column]) }
+  require sheet.shows_both_sides(layout, stored, strip, y, front, back)
+
+  claim are_printed(layout, cards, strip, y, front, back)
+
+  Layout { across, down, .. } = layout
+  prove every x in 0..across.sheet {
+    every column in stored.size..across.count {
+      if down.is_within(strip, y, down.bleed) and across.is_within(column, x, across.bleed) {
+        front[x] == layout.paper
+          and back[if layout.flips_left_to_right { across.sheet - 1 - x } else { x }]
+            == layout.paper
+      }
+    }
+  } by {
+    marks.never_touch_a_card(layout, column, strip, x, y)
+  }
+
+  prove every x in 0..across.sheet {
+    every column in 0..stored.size {
+      if down.is_within(strip, y, down.bleed) and across.is_within(column, x, across.bleed) {
+        (front.get(x), back.get(if layout.flips_left_to_right { across.sheet - 1 - x } else { x }))
+          == cards[column].pixels(
+            layout,
+            across.nearest_pixel(column, x),
+            down.nearest_pixel(strip, y),
+          )
+      }
     }
   }
 }

@@ -6,7 +6,7 @@
 // A panic would cost the caller its job, so every index and sum is proved.
 must only panic explicitly
 
-import ./card { Card }
+import ./card { Card, are_printed, stored_cards_are_printed }
 import ./face { Builder, Turn }
 import ./image { Image }
 import ./layout { BadSettings, Layout, Pixel, Settings }
@@ -241,6 +241,18 @@ export fn Composer.next_rows(edit self, edit front: [Pixel], edit back: [Pixel])
       }
   }
 
+  // Those cards are the next ones in the order, just as they were pushed, and the row crosses no
+  // other strip's places.
+  claim if succeeds and result is some(place) {
+    waiting = @ordered[(old self).printed()..]
+    are_printed(@layout, waiting, old @cursor.strip, place.front_y, front, back)
+      and every strip in 0..@layout.down.count {
+        if @layout.down.is_within(strip, place.front_y, @layout.down.bleed) {
+          strip == old @cursor.strip
+        }
+      }
+  }
+
   // No row is skipped or repeated, and copies leave the queue just when their strip is finished.
   claim if succeeds and result is some(place) {
     strips = @cursor.strips_done(@layout) - (old @cursor).strips_done(@layout)
@@ -275,6 +287,15 @@ export fn Composer.next_rows(edit self, edit front: [Pixel], edit back: [Pixel])
 
   at = @cursor
   sheet.paint_rows(@layout, @strip.cards, at.strip, at.y, edit front, edit back)
+  proof stored_cards_are_printed(
+    @layout,
+    @ordered[@printed()..],
+    @strip.cards,
+    at.strip,
+    at.y,
+    front,
+    back,
+  )
   if at.ends_strip(@layout) { @strip.advance() }
   @cursor = at.next(@layout)
   @is_flushing = @is_flushing and has_unfinished_sheet(@cursor, @strip)
