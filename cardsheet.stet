@@ -71,7 +71,10 @@ pub type Composer {
     is_turned_to_fit(@layout, card.front) and is_turned_to_fit(@layout, card.back)
   }
   claim if @incoming is some(card) { not card.pushed().is_whole() }
-  claim if @is_flushing { @incoming is none and has_unfinished_sheet(@cursor, @strip) }
+  // A flush ends with the last card's sheet, so it never adds an empty one.
+  claim if @is_flushing {
+    @incoming is none and (@cursor.y > 0 or @strip.queue_size() > 0)
+  }
   // No more than a strip of cards is held, counting the one that's arriving.
   claim @strip.cards.size + Int(@incoming is not none) <= @layout.across.count
   // The settings last for the whole job.
