@@ -3,6 +3,7 @@
 import random
 import ../cardsheet { Composer, ImageSize }
 import ../layout { Flip, Marks, Pixel, Rotation, Settings }
+import ../sheet { Side }
 import ./plain { Image, Order, Pair }
 
 const paper: Pixel = 1
@@ -48,16 +49,24 @@ fn random_deck(edit rng: random.Rng, settings: Settings) -> List<Order> {
 
 fn size_of(image: Image) -> ImageSize { ImageSize { width: image[0].size, height: image.size } }
 
-fn collect(edit composer: Composer, settings: Settings, edit sheets: List<Pair>) {
+// Returns false if no row was waiting.
+fn collect_row(edit composer: Composer, settings: Settings, edit sheets: List<Pair>) -> Bool {
   var front = List.filled(settings.sheet_width, Pixel(0))
   var back = List.filled(settings.sheet_width, Pixel(0))
-  unwritten = List.filled(settings.sheet_height, List<Pixel>())
-  while composer.next_rows(edit front, edit back) is some(place) {
-    if place.front_y == 0 { sheets.push(Pair { front: unwritten, back: unwritten }) }
-    expect place.sheet == sheets.size - 1
-    expect replace(edit sheets[place.sheet].front[place.front_y], front).is_empty()
-    expect replace(edit sheets[place.sheet].back[place.back_y], back).is_empty()
+  place = composer.next_rows(edit front, edit back) else return false
+  if place.front_y == 0 {
+    unwritten = List.filled(settings.sheet_height, List<Pixel>())
+    sheets.push(Pair { front: unwritten, back: unwritten })
   }
+
+  expect place.sheet == sheets.size - 1
+  expect replace(edit sheets[place.sheet].front[place.front_y], front).is_empty()
+  expect replace(edit sheets[place.sheet].back[place.back_y], back).is_empty()
+  true
+}
+
+fn collect(edit composer: Composer, settings: Settings, edit sheets: List<Pair>) {
+  while collect_row(edit composer, settings, edit sheets) {}
 }
 
 // Returns the deck's sheets, or none if no card fits.
@@ -120,6 +129,79 @@ test "mixed rows, canceled cards and a flush between decks give each deck's own 
 
   collect(edit composer, settings, edit sheets)
   expect sheets == expected
+}
+
+// A caller that makes calls at random, and keeps its own record of those that were accepted.
+type Careless {
+  settings: Settings,
+  composer: Composer,
+  // The card that has been begun, and its rows that are still to be pushed.
+  begun: Order? = none,
+  unsent: Pair = Pair { front: [], back: [] },
+  // The cards that have been finished since the last flush.
+  deck: List<Order> = [],
+  sheets: List<Pair> = [],
+  expected: List<Pair> = [],
+}
+
+fn Careless.begin(edit self, edit rng: random.Rng) {
+  card = Pair { front: random_face(edit rng, @settings), back: random_face(edit rng, @settings) }
+  copies = rng.below(9) - 1
+  @composer.begin_card(copies, size_of(card.front), size_of(card.back)) catch _ { return }
+  expect @begun is none and copies >= 0
+  @begun = Order { card, copies }
+  @unsent = card
+}
+
+fn Careless.push(edit self, side: Side, is_too_long: Bool) {
+  edit rows = if side is :front { @unsent.front } else { @unsent.back }
+  if @begun is none or rows.is_empty() {
+    expect @composer.push_row(side, List.filled(@settings.card_width, ink)) fails :unexpected_row
+  } else if is_too_long {
+    expect @composer.push_row(side, rows[0] + [ink]) fails :wrong_row_size
+  } else {
+    @composer.push_row(side, rows.remove(0))
+    if @unsent.front.is_empty() and @unsent.back.is_empty() {
+      @deck.push(@begun.take() else panic("it has been begun"))
+    }
+  }
+}
+
+fn Careless.cancel(edit self) {
+  @composer.cancel_card()
+  @begun = none
+}
+
+fn Careless.flush(edit self) {
+  if @begun is not none {
+    expect @composer.flush() fails :card_unfinished
+    return
+  }
+
+  @composer.flush()
+  @expected.append(plain.compose(@settings, @deck) else panic("a card fits"))
+  @deck.clear()
+}
+
+test "calls in any order, even partway through a strip, print just the cards that were accepted" {
+  var rng = random.new(each(0..300))
+  settings = random_settings(edit rng)
+  composer = Composer(settings) catch :card_does_not_fit { return }
+  var caller = Careless { settings, composer }
+  for _ in 0..1500 {
+    match rng.below(100) {
+      0 => caller.cancel()
+      1..=2 => caller.flush()
+      3..=14 => caller.begin(edit rng)
+      15..=64 => caller.push(Side.all[rng.below(2)], is_too_long: rng.below(8) == 0)
+      else => _ = collect_row(edit caller.composer, settings, edit caller.sheets)
+    }
+  }
+
+  caller.cancel()
+  caller.flush()
+  collect(edit caller.composer, settings, edit caller.sheets)
+  expect caller.sheets == caller.expected
 }
 
 // Cuts a sheet into strips, between each pair of marks at its left edge.
