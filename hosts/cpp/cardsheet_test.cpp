@@ -121,10 +121,71 @@ static void a_large_deck_takes_one_strip_of_memory(cardsheet_Rotation rotation) 
   for (Pixel n = 0; n < deck_size; n++) EXPECT(area[n] == n % 4 * (750 + 48) * (1050 + 48));
 }
 
+// `bytes_held` can't see a copy that's made and freed within one call, but a heap's limit does.
+static void no_call_needs_more_than_a_strip(cardsheet_Rotation rotation) {
+  const ImageSize card{200, 300};
+  Settings settings = settings_for({600, 600}, card);
+  settings.rotation = rotation;
+  const std::size_t strip_bytes = Composer(settings).grid().columns * 2 * 200 * 300 * sizeof(Pixel);
+
+  cardsheet_Heap heap{};
+  heap.limit = strip_bytes + 65536;
+  cardsheet_ComposerOrBadSettings made;
+  EXPECT(cardsheet_try_Composer_new(&heap, &settings, &made) == cardsheet_RETURNED);
+  cardsheet_Composer *job = &made.ok;
+  cardsheet_NothingOrRefusal answer;
+  auto is_accepted = [&](cardsheet_TryStatus status) {
+    return status == cardsheet_RETURNED && answer.kind == cardsheet_NothingOrRefusal_ok;
+  };
+
+  std::vector<Pixel> row(card.width), front(600), back(600);
+  for (int copies : {1, 1, 1, 1, 1, 0, 8, 1, 2, 1}) {
+    EXPECT(is_accepted(
+        cardsheet_try_Composer_begin_card(&heap, job, copies, &card, &card, &answer)));
+    for (int n = 0; n < 2 * card.height; n++) {
+      const cardsheet_Side side = n % 2 ? cardsheet_Side_back : cardsheet_Side_front;
+      EXPECT(is_accepted(
+          cardsheet_try_Composer_push_row(&heap, job, side, {row.data(), row.size()}, &answer)));
+    }
+    cardsheet_RowPlaceOrNoneOrRefusal rows;
+    do {
+      const auto status = cardsheet_try_Composer_next_rows(
+          &heap, job, {front.data(), front.size()}, {back.data(), back.size()}, &rows);
+      EXPECT(status == cardsheet_RETURNED && rows.kind == cardsheet_RowPlaceOrNoneOrRefusal_ok);
+    } while (rows.ok.is_some);
+  }
+  EXPECT(cardsheet_try_drop_Composer(&heap, job) == cardsheet_RETURNED);
+}
+
+// Even a byte that's kept for each card would add up here, as would the order that the proofs keep.
+static void memory_does_not_grow_with_the_deck() {
+  Composer composer(settings_for({3, 2}, {1, 1}));
+  std::vector<Pixel> row(1), front(3), back(3);
+  auto push = [&](std::int64_t copies) {
+    composer.begin_card(copies, {1, 1}, {1, 1});
+    composer.push_row(Side::front, row);
+    composer.push_row(Side::back, row);
+  };
+
+  for (int n = 0; n < 300'000; n++) {
+    composer.begin_card(1, {1, 1}, {1, 1});
+    composer.cancel_card();
+    push(n % 5);
+    if (n % 7 == 0) composer.flush();
+    while (composer.next_rows(front, back)) {}
+    EXPECT(composer.bytes_held() < 65536);
+  }
+  push(INT64_MAX);
+  EXPECT(composer.next_rows(front, back).has_value() && composer.bytes_held() < 65536);
+}
+
 int main() {
   rows_say_where_they_belong();
   failures_become_exceptions();
   running_out_of_memory_loses_only_the_job();
   a_large_deck_takes_one_strip_of_memory(cardsheet_Rotation_upright);
   a_large_deck_takes_one_strip_of_memory(cardsheet_Rotation_sideways);
+  no_call_needs_more_than_a_strip(cardsheet_Rotation_upright);
+  no_call_needs_more_than_a_strip(cardsheet_Rotation_sideways);
+  memory_does_not_grow_with_the_deck();
 }
