@@ -3,6 +3,7 @@
 
 #include <cstddef>
 #include <cstdint>
+#include <functional>
 #include <new>
 #include <optional>
 #include <span>
@@ -111,8 +112,11 @@ class Composer {
     check(result);
   }
 
-  // The two rows mustn't overlap.
+  // If the two rows overlap, this throws std::invalid_argument and changes nothing.
   [[nodiscard]] std::optional<RowPlace> next_rows(std::span<Pixel> front, std::span<Pixel> back) {
+    // The library would notice too, but that would lose the job.
+    if (overlap(front, back)) throw std::invalid_argument("the front and back rows overlap");
+
     cardsheet_RowPlaceOrNoneOrRefusal result;
     check(cardsheet_try_Composer_next_rows(&heap_, &handle_, {front.data(), front.size()},
                                            {back.data(), back.size()}, &result));
@@ -122,6 +126,11 @@ class Composer {
   }
 
  private:
+  static bool overlap(std::span<Pixel> a, std::span<Pixel> b) {
+    const std::less<const Pixel *> is_before;
+    return is_before(a.data(), b.data() + b.size()) && is_before(b.data(), a.data() + a.size());
+  }
+
   static void check(cardsheet_TryStatus status) {
     if (status == cardsheet_RETURNED) return;
     if (status == cardsheet_OUT_OF_MEMORY) throw std::bad_alloc();

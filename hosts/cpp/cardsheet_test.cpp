@@ -75,6 +75,26 @@ static void failures_become_exceptions() {
   composer.flush();
 }
 
+static void overlapping_rows_do_not_lose_the_job() {
+  Composer composer(settings_for({2, 1}, {1, 1}));
+  composer.begin_card(1, {1, 1}, {1, 1});
+  composer.push_row(Side::front, std::vector<Pixel>{'A'});
+  composer.push_row(Side::back, std::vector<Pixel>{'a'});
+  composer.flush();
+
+  std::vector<Pixel> both(4);
+  auto row_at = [&](std::size_t start) { return std::span(both).subspan(start, 2); };
+  for (std::size_t start : {0, 1, 2}) {
+    auto collect = [&] { (void)composer.next_rows(row_at(1), row_at(start)); };
+    EXPECT(thrown_by<std::invalid_argument>(collect).has_value());
+  }
+  EXPECT(both == std::vector<Pixel>(4));
+
+  // Rows that only touch are fine.
+  EXPECT(composer.next_rows(row_at(0), row_at(2)).has_value());
+  EXPECT(both == std::vector<Pixel>{'A', '.', 'a', '.'});
+}
+
 static void running_out_of_memory_loses_only_the_job() {
   const ImageSize largest{1 << 28, 1 << 28};
   Composer composer(settings_for(largest, largest));
@@ -182,6 +202,7 @@ static void memory_does_not_grow_with_the_deck() {
 int main() {
   rows_say_where_they_belong();
   failures_become_exceptions();
+  overlapping_rows_do_not_lose_the_job();
   running_out_of_memory_loses_only_the_job();
   a_large_deck_takes_one_strip_of_memory(cardsheet_Rotation_upright);
   a_large_deck_takes_one_strip_of_memory(cardsheet_Rotation_sideways);
