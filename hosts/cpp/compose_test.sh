@@ -50,6 +50,23 @@ same "$(run "$one" sheet-width=8 sheet-height=9 bleed=1 mark-length=1 mark-thick
 same "$(letters out/0001-front.ppm)" \
   '..#..#.. ........ #.AABB.# ..AABB.. ..CCDD.. ..EEFF.. #.EEFF.# ........ ..#..#..'
 
+# Each length is different, so that no option can be taken for another.
+image '1 1' A > dot.ppm
+spaced() {
+  run '2 dot.ppm dot.ppm' sheet-width=32 sheet-height=23 card-width=1 card-height=1 \
+    bleed=1 mark-clearance=2 mark-length=3 mark-thickness=4 margin=5 gap=6 "$@"
+}
+row() { letters out/0001-front.ppm | cut -d ' ' -f $(($1 + 1)); }
+same "$(spaced)" '1 sheet (0)'
+same "$(row 4)" '................................'
+same "$(row 5)" '.........#####....#####.........'
+same "$(row 11)" '.....###..AAA..##..AAA..###.....'
+same "$(spaced margin=6)" 'compose: no card fits inside the margin, with its bleed and its marks (1)'
+same "$(spaced card-width=0)" 'compose: each side of the sheet and the card must be from 1 to 2^28 pixels (1)'
+same "$(spaced gap=-1)" 'compose: the bleed, the gap and the margin must be from 0 to 2^28 pixels (1)'
+same "$(spaced mark-clearance=0)" \
+  "compose: a mark's length, thickness and clearance must be from 1 to 2^28 pixels (1)"
+
 # Red, green and blue keep their order.
 printf 'P6\n1 1\n255\n\nG\377' > color.ppm
 same "$(run '1 color.ppm color.ppm' sheet-width=1 sheet-height=1 card-width=1 card-height=1)" '1 sheet (0)'
