@@ -81,6 +81,7 @@ pub type Composer {
   claim every method { @layout == old @layout }
 
 export fn Composer.new(settings: Settings) -> Composer fails BadSettings {
+  claim never panics
   claim succeeds == settings.are_good()
   claim if succeeds { result.layout.follows(settings) }
 
@@ -96,6 +97,7 @@ export fn Composer.new(settings: Settings) -> Composer fails BadSettings {
 }
 
 export fn Composer.grid(self) -> Grid {
+  claim never panics
   claim result.columns == @layout.across.count and result.strips == @layout.down.count
   claim result.is_sideways == @layout.is_sideways
 
@@ -109,6 +111,7 @@ export fn Composer.grid(self) -> Grid {
 // Begins a card. A face whose width and height are swapped is turned to fit.
 export fn Composer.begin_card(edit self, copies: Int, front: ImageSize, back: ImageSize)
     fails Refusal {
+  claim never panics
   claim if fails { identical(self, old self) }
   claim if succeeds {
     @incoming is some(card)
@@ -162,6 +165,7 @@ fn turn_for(layout: Layout, size: ImageSize) -> Turn? {
 // Copies in the next row of a face, from the top down. The rows of the two faces can be mixed in
 // any order, and the card is finished once both have all of theirs.
 export fn Composer.push_row(edit self, side: Side, row: [Pixel]) fails Refusal {
+  claim never panics
   claim if fails { identical(self, old self) }
   claim @cursor == old @cursor and @is_flushing == old @is_flushing
   claim @printed() == (old self).printed()
@@ -209,6 +213,7 @@ export fn Composer.push_row(edit self, side: Side, row: [Pixel]) fails Refusal {
 
 // Forgets an unfinished card, if there is one, such as one whose file couldn't be read to its end.
 export fn Composer.cancel_card(edit self) {
+  claim never panics
   claim identical(self, Composer { ..old self, incoming: none })
 
   @incoming = none
@@ -216,6 +221,7 @@ export fn Composer.cancel_card(edit self) {
 
 // Pads the last sheet with blanks, so that `next_rows` gives the rest of it.
 export fn Composer.flush(edit self) fails Refusal {
+  claim never panics
   claim if old @incoming is none { succeeds } else { fails :card_unfinished }
   claim if fails { identical(self, old self) } else { @is_flushed() }
   claim identical(self, Composer { ..old self, is_flushing: @is_flushing })
@@ -228,6 +234,7 @@ export fn Composer.flush(edit self) fails Refusal {
 // and leaves them alone, if that takes more cards or a flush.
 export fn Composer.next_rows(edit self, edit front: [Pixel], edit back: [Pixel]) -> RowPlace?
     fails Refusal {
+  claim never panics except [Cursor.next]  // That takes 2^56 sheets.
   claim fails == (front.size != @layout.across.sheet or back.size != @layout.across.sheet)
   claim succeeds or fails :wrong_row_size
   claim if fails or result is none {
