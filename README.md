@@ -64,31 +64,52 @@ int main() {
 - **Put each back row at `back_y`.** If the sheet is flipped top to bottom, as a portrait one is on
   its short edge, the back comes out from the bottom up.
 - A face can be pushed with its width and height swapped, and is turned to fit.
-- A bad setting throws `BadSettings`. A call that's out of turn, or has a wrong size, throws `Refused`.
-- Running out of memory throws `std::bad_alloc`, and loses the job.
+- A bad setting throws `BadSettings`.
+- A call that's out of turn, or has a wrong size, throws `Refused`. Front and back rows that overlap
+  throw `std::invalid_argument`. The job can carry on after either.
+- Running out of memory throws `std::bad_alloc`, and loses the job. A flip, a rotation or a side that's
+  none of its named values throws `std::logic_error`, and loses it too.
 - The generated dist/c/cardsheet.h describes every setting and call. hosts/cpp/compose.cpp is a whole
   caller.
 
 ## What's proved
-- Each pair of rows has the same cards in the same places on both sides, once the sheet is flipped,
-  with their edges extended. A place with no card is bare paper on both sides.
-- No mark is on a card or its bleed, or within the clearance around them.
-- A finished card adds exactly its number of copies to the queue. Copies leave it in order, and only
-  as their strip's last row comes out. No row is skipped or repeated.
-- Only a flush lets out blanks. After one, rows keep coming until no copy or part of a sheet is left.
-- Cards and bleeds stay out of the margin.
-- No more cards are held than fit across a sheet, counting the one that's arriving.
-- A refused call changes nothing.
-- No index or sum goes out of range. The one panic that can be reached takes 2^56 sheets.
+These hold for any settings, and for any calls in any order.
+
+- **The grid is the one you asked for.** It has your sizes, bleed, gap, marks, paper, flip and
+  rotation, for the whole job. It's centered, and has as many rows and columns as fit.
+- **Each card is your artwork,** pixel for pixel and the right way up, with its edges repeated across
+  the bleed. That's proved from the rows that you push to the rows that you collect.
+- **Each front has its own back exactly behind it,** once the sheet is flipped as you chose.
+- **Each card comes out exactly as often as you ordered,** and in order. No row of a sheet is skipped
+  or repeated. Canceling forgets the unfinished card, and nothing else.
+- **Only a flush lets out blanks,** which are bare paper on both sides. After one, rows keep coming
+  until every copy is on a whole sheet, and then they stop.
+- **No mark is on a card or its bleed,** or within the clearance around them. If you ask for marks,
+  every cut has one at both ends, on both sides of the sheet. Marks, cards and bleeds stay out of the
+  margin.
+- **No more cards are held than fit across a sheet,** counting the one that's arriving.
+- **Good settings, cards and rows are always accepted** in their turn. A call that's refused changes
+  nothing, and gives a true reason.
+- **No call panics,** unless a job reaches 2^56 sheets.
+
+## Where the proofs stop
+- They're about the Stet library, and end where C++ calls it. They assume that memory doesn't run out.
+- Each is about one call, or about the state between calls. What's said above of a whole job is those
+  put together, and no single claim states it.
+- They compare the code with a description of what's right, which could itself be wrong. That's in
+  card.stet, and in the spec functions of the other files. The tests below check the results by other
+  means.
 
 ## What's only tested
-- That good cards are accepted, and that their rows are stored, turned and mirrored correctly.
-- Turning the settings into a grid: the best rotation, the centering, and which way an edge flips.
-- The helpers that the proofs share with the code, which say where a place is, which face is on which
-  side, and which pixel a bleed repeats.
-- That the marks are there, in line with the cuts and out of the margin.
-- The bytes of memory that a job holds, and all of the C++.
+- The bytes of memory that a job holds, both between calls and within one.
+- Which reason is given for bad settings.
+- All of the C++: the class, the command and its PPM files.
 
-The tests compare thousands of random jobs with a plain composer, pixel for pixel. They also flip the
-sheets, cut them along the marks, and check the pile against the order. test/hosts.sh tests the C++
-side, with a deck of 500 full-size cards.
+The tests also compare thousands of random jobs with a plain composer, pixel for pixel, including jobs
+whose calls come in any order. They flip the sheets, cut them along the marks, and check the pile
+against the order. test/hosts.sh tests the C++ side, with a deck of 500 full-size cards and one of
+300,000 tiny ones.
+
+## What's checked as it runs
+- That a flip, a rotation or a side from C++ is one of its named values.
+- That the two rows given to `next_rows` don't overlap.
