@@ -17,14 +17,15 @@ letters() {
 
 same() { [ "$1" = "$2" ] || { printf 'got:      %s\nexpected: %s\n' "$1" "$2"; exit 1; }; }
 
+tiny='sheet-width=4 sheet-height=7 card-width=2 card-height=3 bleed=0 margin=0 mark-length=0'
+
 # Composes the deck in the first argument, and prints the output and the exit code.
 run() {
   printf '%b' "$1" > deck.txt
   shift
   rm -rf out
   code=0
-  output=$("$compose" deck.txt out sheet-width=4 sheet-height=7 card-width=2 card-height=3 \
-    bleed=0 margin=0 mark-length=0 "$@" 2>&1) || code=$?
+  output=$("$compose" deck.txt out $tiny "$@" 2>&1) || code=$?
   echo "$output ($code)"
 }
 
@@ -86,3 +87,19 @@ same "$(run "$one" bleed=2)" 'compose: no card fits inside the margin, with its 
 same "$(run '6 front.ppm back.ppm\n1 short.ppm back.ppm')" \
   "compose: line 2: short.ppm can't be read to its last row (1)"
 same "$(echo out/*)" 'out/0001-back.ppm out/0001-front.ppm'
+
+# Nor does being killed. The deck is a pipe, so the job waits halfway down its first sheet.
+rm -r out
+mkfifo slow-deck
+"$compose" slow-deck out $tiny &
+job=$!
+exec 3> slow-deck
+echo '2 front.ppm back.ppm' >&3
+for _ in $(seq 600); do
+  [ -s out/0001-back* ] || sleep 0.1
+done
+kill -KILL $job
+wait $job 2> /dev/null || same $? 137
+exec 3>&-
+[ -s out/0001-back* ]
+same "$(echo out/*.ppm)" 'out/*.ppm'
