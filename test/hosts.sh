@@ -2,9 +2,9 @@
 # Builds the library and its C++ callers, and tests them. It runs in the package's folder.
 set -e
 
-make --always-make
+make --always-make all dist/failing_disk.so
 dist/cardsheet_test
-sh hosts/cpp/compose_test.sh "$PWD/dist/compose"
+sh hosts/cpp/compose_test.sh "$PWD/dist/compose" "$PWD/dist/failing_disk.so"
 
 # The demo in README.md.
 demo=$(mktemp -d)

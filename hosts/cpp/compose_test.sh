@@ -1,8 +1,9 @@
-# Tests the compose command, whose full path is the argument. Its images are gray, and each pixel's
-# three bytes are one letter, so that a sheet can be read as text.
+# Tests the compose command. The arguments are the full paths of it and of failing_disk.so. Its images
+# are gray, and each pixel's three bytes are one letter, so that a sheet can be read as text.
 set -e
 
 compose=$1
+failing_disk=$2
 work=$(mktemp -d)
 trap 'rm -r "$work"' EXIT
 cd "$work"
@@ -103,3 +104,31 @@ wait $job 2> /dev/null || same $? 137
 exec 3>&-
 [ -s out/0001-back* ]
 same "$(echo out/*.ppm)" 'out/*.ppm'
+
+# Wherever a job is stopped, each sheet that it leaves has both of its sides, and both are right.
+# This stops it at each of its writes in turn, until it has enough of them to finish.
+stop_at_every_write() {
+  fault=$1 fault_code=$2 flip=$3
+  same "$(run '5 front.ppm back.ppm' $flip)" '2 sheets (0)'
+  rm -rf whole
+  mv out whole
+  for writes in $(seq 0 200); do
+    rm -rf out
+    code=0
+    (FAULT=$fault GOOD_WRITES=$writes LD_PRELOAD=$failing_disk "$compose" deck.txt out $tiny $flip
+      exit) > /dev/null 2>&1 || code=$?
+    for sheet in $(ls out | sed -n 's/-[a-z]*\.ppm$//p'); do
+      cmp whole/$sheet-front.ppm out/$sheet-front.ppm
+      cmp whole/$sheet-back.ppm out/$sheet-back.ppm
+    done
+    [ $code = 0 ] && break
+    same $code $fault_code
+  done
+  same $code 0
+  [ $writes -ge 4 ]  # Each file takes a write, so the faults did reach them.
+  diff -r whole out
+}
+for flip in flip=long-edge flip=short-edge; do
+  stop_at_every_write full 1 $flip
+  stop_at_every_write kill 137 $flip
+done
