@@ -113,8 +113,11 @@ class Job {
       front_->write_row(place->front_y, front_row_);
       back_->write_row(place->back_y, back_row_);
       if (place->front_y == height_ - 1) {
-        front_->finish();
-        back_->finish();
+        // Neither side is kept until both are written.
+        front_->close();
+        back_->close();
+        front_->keep();
+        back_->keep();
         sheets_++;
       }
     }

@@ -62,21 +62,22 @@ class Reader {
   std::vector<std::uint32_t> row_;
 };
 
-// Takes rows in any order. A file that's never finished is removed, so that it won't be printed.
+// Takes rows in any order. So that it won't be printed too soon, the file's name ends in .part until
+// it's kept. One that's never kept is removed, unless the program is killed.
 class Writer {
  public:
   Writer(const Path &path, std::int64_t width, std::int64_t height)
-      : path_(path), file_(path, std::ios::binary) {
+      : path_(path), draft_path_(path.string() + ".part"), file_(draft_path_, std::ios::binary) {
     if (!file_) fail(path_, "can't be created");
     file_ << "P6\n" << width << ' ' << height << "\n255\n";
     first_row_ = file_.tellp();
   }
 
   ~Writer() {
-    if (is_finished_) return;
+    if (is_kept_) return;
     file_.close();
     std::error_code ignored;  // Another error is already on its way to the user.
-    std::filesystem::remove(path_, ignored);
+    std::filesystem::remove(draft_path_, ignored);
   }
 
   void write_row(std::int64_t y, std::span<const std::uint32_t> row) {
@@ -91,18 +92,25 @@ class Writer {
     if (!file_.write(bytes_.data(), bytes_.size())) fail(path_, "can't be written");
   }
 
-  void finish() {
-    file_.close();
+  // Writes out whatever is still buffered.
+  void close() {
+    if (file_.is_open()) file_.close();
     if (!file_) fail(path_, "can't be written");
-    is_finished_ = true;
+  }
+
+  // Closes the file, and gives it its own name.
+  void keep() {
+    close();
+    std::filesystem::rename(draft_path_, path_);
+    is_kept_ = true;
   }
 
  private:
-  Path path_;
+  Path path_, draft_path_;
   std::ofstream file_;
   std::streamoff first_row_;
   std::vector<char> bytes_;
-  bool is_finished_ = false;
+  bool is_kept_ = false;
 };
 
 }  // namespace ppm

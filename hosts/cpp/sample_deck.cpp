@@ -23,7 +23,7 @@ static void draw_face(const ppm::Path &path, int pips, std::uint32_t ground, std
     }
     file.write_row(y, row);
   }
-  file.finish();
+  file.keep();
 }
 
 static void draw_deck(const ppm::Path &folder) {
