@@ -74,6 +74,11 @@ printf 'P6\n1 1\n255\n\nG\377' > color.ppm
 same "$(run '1 color.ppm color.ppm' sheet-width=1 sheet-height=1 card-width=1 card-height=1)" '1 sheet (0)'
 cmp color.ppm out/0001-front.ppm
 
+# The header's last line feed would be taken for a color, and would push the others along.
+printf 'P6\r\n2 3\r\n255\r\nRGBRGBRGBRGBRGBRGB' > windows.ppm
+same "$(run '1 windows.ppm back.ppm')" \
+  'compose: line 1: windows.ppm has more bytes than its header says (1)'
+
 same "$(run '')" '0 sheets (0)'
 same "$(run '1 front.ppm')" 'compose: line 1: expected COPIES FRONT BACK (1)'
 same "$(run '1x front.ppm back.ppm')" 'compose: line 1: bad number: 1x (1)'
