@@ -79,6 +79,40 @@ printf 'P6\r\n2 3\r\n255\r\nRGBRGBRGBRGBRGBRGB' > windows.ppm
 same "$(run '1 windows.ppm back.ppm')" \
   'compose: line 1: windows.ppm has more bytes than its header says (1)'
 
+# However an image is padded, it's either printed with its own pixels or refused.
+try_padded() {
+  header_end=$1 pixels=$2 trailer=$3
+  printf "P6\n2 1\n255\n$pixels" > meant.ppm
+  printf "P6\n2 1\n255$header_end$pixels$trailer" > padded.ppm
+  run '1 padded.ppm padded.ppm' sheet-width=2 sheet-height=1 card-width=2 card-height=1
+}
+is_printed() {
+  same "$(try_padded "$@")" '1 sheet (0)'
+  cmp meant.ppm out/0001-front.ppm
+}
+is_refused() {
+  same "$(try_padded "$@")" 'compose: line 1: padded.ppm has more bytes than its header says (1)'
+}
+for first in R '#' ' ' '\n' '\r'; do
+  for last in b '#' ' ' '\n' '\r'; do
+    colors="${first}GBrg$last"
+    is_printed '\n' "$colors" ''
+    is_printed '\r' "$colors" ''
+    is_printed '\n' "$colors" 'P6\n2 1\n255\nsecond'
+    is_refused '\n' "$colors" 'Aa'
+    for too_long in '\r\n' ' \n' '\n\n' '\n ' '\n# a comment\n'; do
+      is_refused "$too_long" "$colors" ''
+      is_refused "$too_long" "$colors" '\n'
+    done
+
+    # If the first byte could be the header's, there's no telling which end has the spare one.
+    case $first in
+      R | '#') is_printed '\n' "$colors" '\n' ;;
+      *) is_refused '\n' "$colors" '\n' ;;
+    esac
+  done
+done
+
 same "$(run '')" '0 sheets (0)'
 same "$(run '1 front.ppm')" 'compose: line 1: expected COPIES FRONT BACK (1)'
 same "$(run '1x front.ppm back.ppm')" 'compose: line 1: bad number: 1x (1)'
