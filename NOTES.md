@@ -33,5 +33,7 @@
 - Both sides of every sheet have all of their marks, even around blanks, so a stack can be cut at once.
 - A card with 0 copies is accepted, and not printed.
 - A flush adds no sheet if none is begun. Cards that are pushed after it start a new sheet.
+- `compose` refuses an image with bytes left over, apart from a last line feed that can't have moved
+  its pixels. Of several images in one file, it prints the first.
 - If `compose` fails or is stopped, it leaves the sheets that it had finished. The sides of an
   unfinished one have names that end in .part, and are left behind only if it's killed.

@@ -8,6 +8,7 @@
 #include <limits>
 #include <span>
 #include <stdexcept>
+#include <string>
 #include <vector>
 
 namespace ppm {
@@ -30,6 +31,7 @@ class Reader {
     if (!has_magic || read_number() != 255 || !std::isspace(file_.get())) {
       fail(path_, "isn't an 8-bit binary PPM file");
     }
+    starts_with_space_ = std::isspace(file_.peek());
   }
 
   // The row lasts until the next call.
@@ -38,6 +40,7 @@ class Reader {
     row_.resize(width);
     file_.read(reinterpret_cast<char *>(bytes_.data()), bytes_.size());
     if (!file_) fail(path_, "can't be read to its last row");
+    if (++rows_read_ == height) check_end();
     const unsigned char *rgb = bytes_.data();
     for (auto &pixel : row_) {
       pixel = rgb[0] << 16 | rgb[1] << 8 | rgb[2];
@@ -47,6 +50,16 @@ class Reader {
   }
 
  private:
+  // Spare bytes may mean that the pixels began later than the header said, as they do after a CR LF,
+  // and then every color is wrong. A second image is harmless, and so is a line feed, unless the
+  // first pixel could be the spare byte instead.
+  void check_end() {
+    std::string rest(2, '\0');
+    rest.resize(file_.read(rest.data(), rest.size()).gcount());
+    if (rest.empty() || rest == "P6" || (rest == "\n" && !starts_with_space_)) return;
+    fail(path_, "has more bytes than its header says");
+  }
+
   std::int64_t read_number() {
     while ((file_ >> std::ws).peek() == '#') {
       file_.ignore(std::numeric_limits<std::streamsize>::max(), '\n');
@@ -58,6 +71,8 @@ class Reader {
 
   Path path_;
   std::ifstream file_;
+  bool starts_with_space_;
+  std::int64_t rows_read_ = 0;
   std::vector<unsigned char> bytes_;
   std::vector<std::uint32_t> row_;
 };
