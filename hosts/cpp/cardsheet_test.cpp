@@ -95,6 +95,18 @@ static void overlapping_rows_do_not_lose_the_job() {
   EXPECT(both == std::vector<Pixel>{'A', '.', 'a', '.'});
 }
 
+static void a_bad_side_does_not_lose_the_job() {
+  Composer composer(settings_for({1, 1}, {1, 1}));
+  composer.begin_card(1, {1, 1}, {1, 1});
+  composer.push_row(Side::front, std::vector<Pixel>{'A'});
+  auto push = [&] { composer.push_row(Side{2}, std::vector<Pixel>{'X'}); };
+  EXPECT(thrown_by<std::invalid_argument>(push).has_value());
+  composer.push_row(Side::back, std::vector<Pixel>{'a'});
+
+  std::vector<Pixel> front(1), back(1);
+  EXPECT(composer.next_rows(front, back).has_value() && front[0] == 'A' && back[0] == 'a');
+}
+
 static void running_out_of_memory_loses_only_the_job() {
   const ImageSize largest{1 << 28, 1 << 28};
   Composer composer(settings_for(largest, largest));
@@ -203,6 +215,7 @@ int main() {
   rows_say_where_they_belong();
   failures_become_exceptions();
   overlapping_rows_do_not_lose_the_job();
+  a_bad_side_does_not_lose_the_job();
   running_out_of_memory_loses_only_the_job();
   a_large_deck_takes_one_strip_of_memory(cardsheet_Rotation_upright);
   a_large_deck_takes_one_strip_of_memory(cardsheet_Rotation_sideways);
