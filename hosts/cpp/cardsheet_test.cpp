@@ -107,6 +107,34 @@ static void a_bad_side_does_not_lose_the_job() {
   EXPECT(composer.next_rows(front, back).has_value() && front[0] == 'A' && back[0] == 'a');
 }
 
+// Tries every byte as a value that has only a few names. Any other exception ends the tests.
+static void expect_only_named_values(int names, auto call) {
+  for (int value = 0; value < 256; value++) {
+    auto error = thrown_by<std::invalid_argument>([&] { call(static_cast<std::uint8_t>(value)); });
+    EXPECT(error.has_value() == (value >= names));
+  }
+}
+
+static void a_value_with_no_name_is_an_invalid_argument() {
+  expect_only_named_values(2, [](std::uint8_t flip) {
+    Settings settings = settings_for({1, 1}, {1, 1});
+    settings.flip = flip;
+    Composer composer(settings);
+  });
+  expect_only_named_values(3, [](std::uint8_t rotation) {
+    Settings settings = settings_for({1, 1}, {1, 1});
+    settings.rotation = rotation;
+    Composer composer(settings);
+  });
+
+  Composer composer(settings_for({1, 1}, {1, 1}));
+  expect_only_named_values(2, [&](std::uint8_t side) {
+    composer.cancel_card();
+    composer.begin_card(1, {1, 1}, {1, 1});
+    composer.push_row(Side{side}, std::vector<Pixel>{'A'});
+  });
+}
+
 static void running_out_of_memory_loses_only_the_job() {
   const ImageSize largest{1 << 28, 1 << 28};
   Composer composer(settings_for(largest, largest));
@@ -216,6 +244,7 @@ int main() {
   failures_become_exceptions();
   overlapping_rows_do_not_lose_the_job();
   a_bad_side_does_not_lose_the_job();
+  a_value_with_no_name_is_an_invalid_argument();
   running_out_of_memory_loses_only_the_job();
   a_large_deck_takes_one_strip_of_memory(cardsheet_Rotation_upright);
   a_large_deck_takes_one_strip_of_memory(cardsheet_Rotation_sideways);
