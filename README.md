@@ -64,11 +64,11 @@ int main() {
 - **Put each back row at `back_y`.** If the sheet is flipped top to bottom, as a portrait one is on
   its short edge, the back comes out from the bottom up.
 - A face can be pushed with its width and height swapped, and is turned to fit.
-- A bad setting throws `BadSettings`.
-- A call that's out of turn, or has a wrong size, throws `Refused`. Front and back rows that overlap
-  throw `std::invalid_argument`. The job can carry on after either.
-- Running out of memory throws `std::bad_alloc`, and loses the job. A flip, a rotation or a side that's
-  none of its named values throws `std::logic_error`, and loses it too.
+- A bad length in the settings, or a card that doesn't fit, throws `BadSettings`.
+- A call that's out of turn, or has a wrong size, throws `Refused`, and the job can carry on.
+- A flip, a rotation or a side that's none of its named values throws `std::invalid_argument`, and so
+  do front and back rows that overlap. That doesn't lose the job either.
+- Running out of memory throws `std::bad_alloc`, and loses the job.
 - The generated dist/c/cardsheet.h describes every setting and call. hosts/cpp/compose.cpp is a whole
   caller.
 

@@ -68,9 +68,17 @@ class Refused : public std::runtime_error {
 
 // One print job, which one thread may use at a time. If memory runs out, the call throws
 // std::bad_alloc and the job is lost, so that later calls throw std::logic_error.
+//
+// A value that's none of its type's named ones, or two rows that overlap, would stop the library and
+// lose the job. So this class looks for those first, throws std::invalid_argument and changes nothing.
 class Composer {
  public:
   explicit Composer(const Settings &settings) {
+    if (settings.flip > cardsheet_Flip_short_edge) throw std::invalid_argument("unknown flip");
+    if (settings.rotation > cardsheet_Rotation_sideways) {
+      throw std::invalid_argument("unknown rotation");
+    }
+
     cardsheet_ComposerOrBadSettings result;
     check(cardsheet_try_Composer_new(&heap_, &settings, &result));
     if (result.kind == cardsheet_ComposerOrBadSettings_failed) throw BadSettings(result.failed);
@@ -98,6 +106,8 @@ class Composer {
   }
 
   void push_row(Side side, std::span<const Pixel> row) {
+    if (side != Side::front && side != Side::back) throw std::invalid_argument("unknown side");
+
     cardsheet_NothingOrRefusal result;
     check(cardsheet_try_Composer_push_row(&heap_, &handle_, static_cast<cardsheet_Side>(side),
                                           {row.data(), row.size()}, &result));
@@ -112,9 +122,7 @@ class Composer {
     check(result);
   }
 
-  // If the two rows overlap, this throws std::invalid_argument and changes nothing.
   [[nodiscard]] std::optional<RowPlace> next_rows(std::span<Pixel> front, std::span<Pixel> back) {
-    // The library would notice too, but that would lose the job.
     if (overlap(front, back)) throw std::invalid_argument("the front and back rows overlap");
 
     cardsheet_RowPlaceOrNoneOrRefusal result;
