@@ -8,6 +8,14 @@
 - **Is 32 bits a pixel enough?** The spec names no format. The library copies 32-bit pixels without
   looking inside them, which suits 8-bit RGB, RGBA and CMYK, but not 16-bit color.
 - **Does the artwork come without a bleed of its own?** It's taken to end where the card is cut.
+- **May running out of memory lose the job?** It does, along with the sheet that's under way. Memory
+  is taken as each card begins. Taking a whole strip's at the start would fail sooner, before any work
+  is done, but a deck of one card would then need as much as a large one.
+- **Should a `compose` that fails remove the sheets that it had finished?** It leaves them, so the
+  folder holds part of the deck, and only the message and the exit code say so.
+- **Should a deck's list be read from any editor?** Its lines have to end in LF or CR LF, and a byte
+  order mark is refused as a bad number. With CR alone the list is one line, so if it begins with a
+  comment, the job succeeds with 0 sheets.
 
 ## Rules that must always hold
 1. Every front has its own back exactly behind it, when I flip the sheet the way I chose.
@@ -35,5 +43,5 @@
 - A flush adds no sheet if none is begun. Cards that are pushed after it start a new sheet.
 - `compose` refuses an image with bytes left over, apart from a last line feed that can't have moved
   its pixels. Of several images in one file, it prints the first.
-- If `compose` fails or is stopped, it leaves the sheets that it had finished. The sides of an
-  unfinished one have names that end in .part, and are left behind only if it's killed.
+- `compose` writes a sheet's sides under names that end in .part, and renames one and then the other
+  once both are whole. It removes such files if it fails, but not if it's killed.

@@ -73,7 +73,8 @@ int main() {
   caller.
 
 ## What's proved
-These hold for any settings, and for any calls in any order.
+These hold for any settings, and for any calls in any order. `stet prove` checks them. `make` doesn't,
+which is why the header that it generates calls them "not proved".
 
 - **The grid is the one you asked for.** It has your sizes, bleed, gap, marks, paper, flip and
   rotation, for the whole job. It's centered, and has as many rows and columns as fit.
@@ -108,7 +109,7 @@ These hold for any settings, and for any calls in any order.
 The tests also compare thousands of random jobs with a plain composer, pixel for pixel, including jobs
 whose calls come in any order. They flip the sheets, cut them along the marks, and check the pile
 against the order. test/hosts.sh tests the C++ side, with a deck of 500 full-size cards and one of
-300,000 tiny ones.
+300,000 tiny ones. It also kills the command, and fills its disk, at each write of a small job.
 
 ## What's checked as it runs
 - That a flip, a rotation or a side from C++ is one of its named values.
