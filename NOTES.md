@@ -1,16 +1,6 @@
 # Notes
 
 ## Open questions
-- **May a back sheet's rows come from the bottom up?** When a sheet is flipped top to bottom, the
-  first strip of fronts lies against the last strip of the back. With only one strip buffered, both
-  sides can't come out from the top down. So in that case the back comes out from the bottom up, and
-  every row says where it belongs.
-- **Is 32 bits a pixel enough?** The spec names no format. The library copies 32-bit pixels without
-  looking inside them, which suits 8-bit RGB, RGBA and CMYK, but not 16-bit color.
-- **Does the artwork come without a bleed of its own?** It's taken to end where the card is cut.
-- **May running out of memory lose the job?** It does, along with the sheet that's under way. Memory
-  is taken as each card begins. Taking a whole strip's at the start would fail sooner, before any work
-  is done, but a deck of one card would then need as much as a large one.
 - **Should a `compose` that fails remove the sheets that it had finished?** It leaves them, so the
   folder holds part of the deck, and only the message and the exit code say so.
 - **Should a deck's list be read from any editor?** Its lines have to end in LF or CR LF, and a byte
@@ -29,6 +19,8 @@
 ## Other rules
 - All cards of a job are cut to one size. They fill the front from left to right and top to bottom,
   in the order that they were pushed, with a card's copies together.
+- Artwork ends where the card is cut, and has no bleed of its own.
+- Memory is taken as each card begins, so a job can run out of it partway through.
 - The grid is centered on the front. An odd pixel left over goes to the right or the bottom.
 - A card that's laid sideways has its top to the right, on the front. If as many fit either way, the
   best fit is upright.
