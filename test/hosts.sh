@@ -5,6 +5,7 @@ set -e
 make --always-make all dist/failing_disk.so
 dist/cardsheet_test
 sh hosts/cpp/compose_test.sh "$PWD/dist/compose" "$PWD/dist/failing_disk.so"
+sh hosts/cpp/sample_test.sh "$PWD/dist"
 
 # The demo in README.md.
 demo=$(mktemp -d)

@@ -1,0 +1,43 @@
+# Tests the compose command on the sample deck, at full size. The argument is the full path of dist/.
+set -e
+
+dist=$1
+work=$(mktemp -d)
+trap 'rm -r "$work"' EXIT
+cd "$work"
+"$dist/sample_deck" .
+
+same() { [ "$1" = "$2" ] || { printf 'got:      %s\nexpected: %s\n' "$1" "$2"; exit 1; }; }
+
+# Prints the sample deck's line of that number.
+card() { echo "$1 front-$1.ppm back-$1.ppm"; }
+
+# Prints the output and the exit code.
+compose() {
+  code=0
+  output=$("$dist/compose" "$1" out 2>&1) || code=$?
+  echo "$output ($code)"
+}
+
+run() {
+  printf '%b' "$1" > deck.txt
+  compose deck.txt
+}
+
+gives_the_usual_sheets() {
+  same "$(run "$1")" '2 sheets (0)'
+  same "$(cksum out/*)" '2365101481 26099537 out/0001-back.ppm
+1622763174 26099537 out/0001-front.ppm
+2571625946 26099537 out/0002-back.ppm
+1008586739 26099537 out/0002-front.ppm'
+  rm -r out
+}
+
+sample="$(cat deck.txt)\n"
+gives_the_usual_sheets "$sample"
+
+# A line ends at LF, at CR LF or at CR alone.
+gives_the_usual_sheets "# cards\r$(card 1)\r$(card 2)\r$(card 3)\r$(card 4)\r$(card 5)\r"
+gives_the_usual_sheets "$(card 1)\n$(card 2)\n# more\r$(card 3)\r\n$(card 4)\r\n$(card 5)"
+same "$(run "# cards\r\n\r$(card 1)\n\r1 front-1.ppm")" \
+  'compose: line 5: expected COPIES FRONT BACK (1)'
