@@ -113,6 +113,30 @@ for first in R '#' ' ' '\n' '\r'; do
   done
 done
 
+# However its lines end, a list gives each card as often as it's ordered, and a bad line has the
+# number that an editor shows. This tries every mix of endings around each kind of line with no card.
+in_a_row='sheet-width=4 sheet-height=1 card-width=1 card-height=1'
+image '1 1' A > A.ppm
+image '1 1' B > B.ppm
+is_three_lines_of_ABB() {
+  for last_ending in '' '\n' '\r\n' '\r'; do
+    same "$(run "$1$last_ending" $in_a_row)" '1 sheet (0)'
+    same "$(letters out/0001-front.ppm)" 'ABB.'
+    [ "$last_ending" ] || continue
+    same "$(run "$1${last_ending}bad" $in_a_row)" 'compose: line 4: expected COPIES FRONT BACK (1)'
+  done
+}
+one_a='1 A.ppm A.ppm' two_b='2 B.ppm "B.ppm"'
+for no_card in '# 1 A.ppm A.ppm' '#' ' ' '' '0 A.ppm A.ppm'; do
+  for first in '\n' '\r\n' '\r'; do
+    for second in '\n' '\r\n' '\r'; do
+      is_three_lines_of_ABB "$no_card$first$one_a$second$two_b"
+      [ "$first$no_card$second" = '\r\n' ] && continue  # That's one ending, with no line in it.
+      is_three_lines_of_ABB "$one_a$first$no_card$second$two_b"
+    done
+  done
+done
+
 same "$(run '')" '0 sheets (0)'
 same "$(run '1 front.ppm')" 'compose: line 1: expected COPIES FRONT BACK (1)'
 same "$(run '1x front.ppm back.ppm')" 'compose: line 1: bad number: 1x (1)'
