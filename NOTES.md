@@ -3,9 +3,7 @@
 ## Open questions
 - **Should a `compose` that fails remove the sheets that it had finished?** It leaves them, so the
   folder holds part of the deck, and only the message and the exit code say so.
-- **Should a deck's list be read from any editor?** Its lines have to end in LF or CR LF, and a byte
-  order mark is refused as a bad number. With CR alone the list is one line, so if it begins with a
-  comment, the job succeeds with 0 sheets.
+- **Should a deck's list be read from any editor?** A byte order mark is refused as a bad number.
 
 ## Rules that must always hold
 1. Every front has its own back exactly behind it, when I flip the sheet the way I chose.

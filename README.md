@@ -14,6 +14,9 @@ You need Stet, make and a C++20 compiler.
 
 That writes both sides of two sheets, as PPM files. Run `dist/compose` alone to see its options.
 
+## The command
+- A line of the list ends at LF, at CR LF or at CR alone, in any mix. The last needs no ending.
+
 ## Call it
 For each card, call `begin_card`, push the rows of both faces, and collect the sheet rows that are
 ready. At the end, flush and collect the rest. Lengths are in pixels, and a pixel is any 32 bits, such

@@ -5,6 +5,7 @@
 #include <map>
 #include <sstream>
 #include <string>
+#include <utility>
 
 #include "cardsheet.hpp"
 #include "ppm.hpp"
@@ -136,6 +137,29 @@ class Job {
   std::optional<ppm::Writer> front_, back_;
 };
 
+// Reads lines that end at LF, at CR LF or at CR alone. It never reads past a line's first ending
+// byte, since a pipe may have no more to give yet.
+class LineReader {
+ public:
+  explicit LineReader(std::istream &text) : text_(text) {}
+
+  // Returns false at the end of the text, or if it can't be read.
+  bool read(std::string &line) {
+    line.clear();
+    for (char byte; text_.get(byte);) {
+      const char previous = std::exchange(last_byte_, byte);
+      if (previous == '\r' && byte == '\n') continue;
+      if (byte == '\r' || byte == '\n') return true;
+      line += byte;
+    }
+    return !line.empty() && !text_.bad();
+  }
+
+ private:
+  std::istream &text_;
+  char last_byte_ = 0;
+};
+
 static void add_line(Job &job, const std::string &line, const fs::path &folder) {
   std::istringstream words(line);
   std::string copies, front, back, extra;
@@ -151,8 +175,9 @@ static void compose(const fs::path &deck_path, const fs::path &folder, const Set
   if (!deck) throw std::runtime_error(deck_path.string() + " can't be opened");
 
   Job job(settings, folder);
+  LineReader lines(deck);
   std::string line;
-  for (std::int64_t number = 1; std::getline(deck, line); number++) {
+  for (std::int64_t number = 1; lines.read(line); number++) {
     try {
       add_line(job, line, deck_path.parent_path());
     } catch (const std::runtime_error &error) {

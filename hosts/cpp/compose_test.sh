@@ -138,6 +138,7 @@ for no_card in '# 1 A.ppm A.ppm' '#' ' ' '' '0 A.ppm A.ppm'; do
 done
 
 same "$(run '')" '0 sheets (0)'
+same "$("$compose" . out 2>&1)" "compose: . can't be read"
 same "$(run '1 front.ppm')" 'compose: line 1: expected COPIES FRONT BACK (1)'
 same "$(run '1x front.ppm back.ppm')" 'compose: line 1: bad number: 1x (1)'
 same "$(run '-1 front.ppm back.ppm')" 'compose: line 1: the number of copies is negative (1)'
