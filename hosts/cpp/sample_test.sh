@@ -41,3 +41,15 @@ gives_the_usual_sheets "# cards\r$(card 1)\r$(card 2)\r$(card 3)\r$(card 4)\r$(c
 gives_the_usual_sheets "$(card 1)\n$(card 2)\n# more\r$(card 3)\r\n$(card 4)\r\n$(card 5)"
 same "$(run "# cards\r\n\r$(card 1)\n\r1 front-1.ppm")" \
   'compose: line 5: expected COPIES FRONT BACK (1)'
+
+# UTF-8's byte order mark is ignored at the start of a line.
+mark='\0357\0273\0277'
+gives_the_usual_sheets "$mark$(card 1)\n$(card 2)\n$mark# more\n$(card 3)\n$(card 4)\n$(card 5)\n"
+same "$(run "$mark")" '0 sheets (0)'
+
+# A list in UTF-16 is refused by name.
+for encoding in UTF-16LE UTF-16BE; do
+  printf '%b' "$mark$sample" | iconv -f UTF-8 -t $encoding > deck.txt
+  same "$(compose deck.txt)" "compose: deck.txt isn't UTF-8 text (1)"
+  same "$(ls -A out)" ''
+done
