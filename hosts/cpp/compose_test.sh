@@ -137,6 +137,32 @@ for no_card in '# 1 A.ppm A.ppm' '#' ' ' '' '0 A.ppm A.ppm'; do
   done
 done
 
+# Joining lists can put a byte order mark at the start of any line, or two if a list was empty.
+mark='\0357\0273\0277'
+for marks in "$mark" "$mark$mark"; do
+  for ending in '\n' '\r\n' '\r'; do
+    for no_card in '# 1 A.ppm A.ppm' ' ' ''; do
+      is_three_lines_of_ABB "$marks$one_a$ending$marks$no_card$ending$marks$two_b"
+      is_three_lines_of_ABB "$marks$no_card$ending$one_a$ending$two_b"
+    done
+  done
+done
+
+# Anywhere else, those bytes are kept. Only a list's first two bytes can make it UTF-16.
+for odd in "$mark" '\0377\0376' '\0376\0377' '\0351'; do
+  cp B.ppm "$(printf '%b' "$odd.ppm")"
+  is_three_lines_of_ABB "# $odd\n$one_a\n2 $odd.ppm $odd.ppm"
+done
+for utf16 in '\0377\0376' '\0376\0377'; do
+  same "$(run "$utf16")" "compose: deck.txt isn't UTF-8 text (1)"
+  same "$("$compose" .//deck.txt out 2>&1)" "compose: .//deck.txt isn't UTF-8 text"
+  same "$(run "\n$utf16")" 'compose: line 2: expected COPIES FRONT BACK (1)'
+  same "$(run "$mark$utf16")" 'compose: line 1: expected COPIES FRONT BACK (1)'
+done
+for part_of_a_mark in '\0357\0273' '\0377' '\0376'; do
+  same "$(run "$part_of_a_mark")" 'compose: line 1: expected COPIES FRONT BACK (1)'
+done
+
 same "$(run '')" '0 sheets (0)'
 same "$("$compose" . out 2>&1)" "compose: . can't be read"
 same "$(run '1 front.ppm')" 'compose: line 1: expected COPIES FRONT BACK (1)'
