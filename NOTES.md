@@ -3,7 +3,9 @@
 ## Open questions
 - **Should a `compose` that fails remove the sheets that it had finished?** It leaves them, so the
   folder holds part of the deck, and only the message and the exit code say so.
-- **Should a deck's list be read from any editor?** A byte order mark is refused as a bad number.
+- **Should a byte order mark inside a comment be refused?** If a list ends in a comment with no line
+  ending, and another is joined to it, the second's first line becomes part of that comment, and its
+  card isn't printed. A mark there would show it, but nothing else about encoding is to be checked.
 
 ## Rules that must always hold
 1. Every front has its own back exactly behind it, when I flip the sheet the way I chose.

@@ -16,6 +16,9 @@ That writes both sides of two sheets, as PPM files. Run `dist/compose` alone to 
 
 ## The command
 - A line of the list ends at LF, at CR LF or at CR alone, in any mix. The last needs no ending.
+- UTF-8 byte order marks are ignored at the start of any line, so lists can be joined if each ends
+  its last line. A list that begins with UTF-16's mark is refused. Nothing else about its encoding is
+  checked.
 
 ## Call it
 For each card, call `begin_card`, push the rows of both faces, and collect the sheet rows that are

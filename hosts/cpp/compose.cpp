@@ -5,6 +5,7 @@
 #include <map>
 #include <sstream>
 #include <string>
+#include <string_view>
 #include <utility>
 
 #include "cardsheet.hpp"
@@ -160,8 +161,15 @@ class LineReader {
   char last_byte_ = 0;
 };
 
+// A line has several if lists were joined, and one of them held nothing but its mark.
+static std::string without_byte_order_marks(std::string_view line) {
+  const std::string_view mark = "\xEF\xBB\xBF";
+  while (line.starts_with(mark)) line.remove_prefix(mark.size());
+  return std::string(line);
+}
+
 static void add_line(Job &job, const std::string &line, const fs::path &folder) {
-  std::istringstream words(line);
+  std::istringstream words(without_byte_order_marks(line));
   std::string copies, front, back, extra;
   if (!(words >> copies) || copies.starts_with('#')) return;
   if (!(words >> std::quoted(front) >> std::quoted(back)) || words >> extra) {
@@ -178,6 +186,9 @@ static void compose(const fs::path &deck_path, const fs::path &folder, const Set
   LineReader lines(deck);
   std::string line;
   for (std::int64_t number = 1; lines.read(line); number++) {
+    if (number == 1 && (line.starts_with("\xFF\xFE") || line.starts_with("\xFE\xFF"))) {
+      throw std::runtime_error(deck_path.string() + " isn't UTF-8 text");
+    }
     try {
       add_line(job, line, deck_path.parent_path());
     } catch (const std::runtime_error &error) {
