@@ -74,6 +74,13 @@ printf 'P6\n1 1\n255\n\nG\377' > color.ppm
 same "$(run '1 color.ppm color.ppm' sheet-width=1 sheet-height=1 card-width=1 card-height=1)" '1 sheet (0)'
 cmp color.ppm out/0001-front.ppm
 
+# A comment in a header can end in CR alone.
+two_pixels='sheet-width=2 sheet-height=1 card-width=2 card-height=1'
+printf 'P6\n2 1\n255\nRGBrgb' > plain.ppm
+printf 'P6\r# scan\r2 1\r255\rRGBrgb' > scan.ppm
+same "$(run '1 scan.ppm scan.ppm' $two_pixels)" '1 sheet (0)'
+cmp plain.ppm out/0001-front.ppm
+
 # The header's last line feed would be taken for a color, and would push the others along.
 printf 'P6\r\n2 3\r\n255\r\nRGBRGBRGBRGBRGBRGB' > windows.ppm
 same "$(run '1 windows.ppm back.ppm')" \
