@@ -81,6 +81,26 @@ printf 'P6\r# scan\r2 1\r255\rRGBrgb' > scan.ppm
 same "$(run '1 scan.ppm scan.ppm' $two_pixels)" '1 sheet (0)'
 cmp plain.ppm out/0001-front.ppm
 
+# A comment before the 255 changes nothing, wherever it is and however it ends. One after it is
+# refused, and so is one that never ends.
+try_image() {
+  printf "$1" > scan.ppm
+  run '1 scan.ppm scan.ppm' $two_pixels
+}
+not_ppm="compose: line 1: scan.ppm isn't an 8-bit binary PPM file (1)"
+for ending in '\n' '\r\n' '\r'; do
+  for comment in "#$ending" "# 7 7$ending" "# a$ending# b\n" "# a\n# b$ending"; do
+    for header in "P6\n${comment}2 1\n" "P6${comment}2 1\r" "P6 2${comment}1\n" "P6 2 1 $comment"; do
+      same "$(try_image "${header}255\nRGBrgb")" '1 sheet (0)'
+      cmp plain.ppm out/0001-front.ppm
+    done
+    same "$(try_image "P6 2 1 255${comment}RGBrgb")" "$not_ppm"
+    same "$(try_image "P6 2 1 255$ending${comment}RGBrgb")" \
+      'compose: line 1: scan.ppm has more bytes than its header says (1)'
+  done
+done
+same "$(try_image 'P6 # 2 1 255 RGBrgb')" "$not_ppm"
+
 # The header's last line feed would be taken for a color, and would push the others along.
 printf 'P6\r\n2 3\r\n255\r\nRGBRGBRGBRGBRGBRGB' > windows.ppm
 same "$(run '1 windows.ppm back.ppm')" \
