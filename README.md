@@ -19,6 +19,9 @@ That writes both sides of two sheets, as PPM files. Run `dist/compose` alone to 
 - UTF-8 byte order marks are ignored at the start of any line, so lists can be joined if each ends
   its last line. A list that begins with UTF-16's mark is refused. Nothing else about its encoding is
   checked.
+- An image is an 8-bit binary PPM file. A comment in its header ends at its first CR or LF, and has to
+  come before the 255. One after the 255 gets the image refused, and so do spare bytes, such as the LF
+  of a header that ends in CR LF. NOTES.md says which trailing bytes are allowed.
 
 ## Call it
 For each card, call `begin_card`, push the rows of both faces, and collect the sheet rows that are

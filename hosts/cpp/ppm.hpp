@@ -5,7 +5,6 @@
 #include <cstdint>
 #include <filesystem>
 #include <fstream>
-#include <limits>
 #include <span>
 #include <stdexcept>
 #include <string>
@@ -60,10 +59,14 @@ class Reader {
     fail(path_, "has more bytes than its header says");
   }
 
-  std::int64_t read_number() {
-    while ((file_ >> std::ws).peek() == '#') {
-      file_.ignore(std::numeric_limits<std::streamsize>::max(), '\n');
+  void skip_comment() {
+    for (char byte; file_.get(byte);) {
+      if (byte == '\r' || byte == '\n') return;
     }
+  }
+
+  std::int64_t read_number() {
+    while ((file_ >> std::ws).peek() == '#') skip_comment();
     std::int64_t number = 0;
     file_ >> number;
     return number;
