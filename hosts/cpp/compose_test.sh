@@ -201,12 +201,12 @@ same "$(run '1 front.ppm square.ppm')" "compose: line 1: a face isn't the size o
 same "$(run "$one" flip=over)" 'compose: unknown option: flip=over (1)'
 same "$(run "$one" bleed=2)" 'compose: no card fits inside the margin, with its bleed and its marks (1)'
 
-# A failure leaves no half-written sheet.
+# A failure leaves no sheet, finished or not.
 same "$(run '6 front.ppm back.ppm\n1 short.ppm back.ppm')" \
   "compose: line 2: short.ppm can't be read to its last row (1)"
-same "$(echo out/*)" 'out/0001-back.ppm out/0001-front.ppm'
+same "$(ls -A out 2>&1)" ''
 
-# Nor does being killed. The deck is a pipe, so the job waits halfway down its first sheet.
+# A kill leaves no half-written sheet. The deck is a pipe, so the job waits halfway down its first.
 rm -r out
 mkfifo slow-deck
 "$compose" slow-deck out $tiny &

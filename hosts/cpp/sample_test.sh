@@ -53,3 +53,37 @@ for encoding in UTF-16LE UTF-16BE; do
   same "$(compose deck.txt)" "compose: deck.txt isn't UTF-8 text (1)"
   same "$(ls -A out)" ''
 done
+
+# A job that fails leaves an empty folder, so the same command can be run again.
+lost="compose: line 6: lost.ppm can't be opened (1)"
+same "$(run "${sample}1 lost.ppm back-1.ppm\n")" "$lost"
+same "$(ls -A out 2>&1)" ''
+gives_the_usual_sheets "$sample"
+
+# It leaves the files that were put there meanwhile, and so does a job that's refused for them.
+feed_slowly() {
+  printf '%b' "$sample"
+  for _ in $(seq 600); do
+    [ -e out/0001-back.ppm ] || sleep 0.1
+  done
+  [ -e out/0001-back.ppm ] || return
+  echo notes > out/notes.txt
+  echo mine > out/0009-front.ppm
+  echo '1 lost.ppm back-1.ppm'
+}
+mkfifo slow-deck
+feed_slowly > slow-deck &
+same "$(compose slow-deck)" "$lost"
+wait $!
+same "$(echo $(ls -A out) $(cat out/*))" '0009-front.ppm notes.txt mine notes'
+same "$(compose deck.txt)" "compose: out isn't empty (1)"
+same "$(echo $(ls -A out) $(cat out/*))" '0009-front.ppm notes.txt mine notes'
+rm -r out
+
+# The disk fills at the start, middle or end of the second sheet. A side takes a write for its header
+# and one for each of its 3508 rows. compose_test.sh tries every write of a smaller job.
+for writes in 7018 7019 10500 10501 14034 14035; do
+  result=$(export FAULT=full GOOD_WRITES=$writes LD_PRELOAD="$dist/failing_disk.so"; compose deck.txt)
+  same "${result#compose: *out/0002-*.ppm }" "can't be written (1)"
+  same "$(ls -A out 2>&1)" ''
+done
