@@ -223,16 +223,18 @@ exec 3>&-
 same "$(echo out/*.ppm)" 'out/*.ppm'
 
 # Wherever a job is stopped, each sheet that it leaves has both of its sides, and both are right.
-# This stops it at each of its writes in turn, until it has enough of them to finish.
-stop_at_every_write() {
-  fault=$1 fault_code=$2 flip=$3
+# If it fails and isn't killed, it leaves nothing. This stops it at each of its writes, renames or
+# allocations in turn, until it has enough of them to finish.
+stop_at_every() {
+  kind=$1 fault=$2 fault_code=$3 flip=$4
   same "$(run '5 front.ppm back.ppm' $flip)" '2 sheets (0)'
   rm -rf whole
   mv out whole
-  for writes in $(seq 0 200); do
+  for calls in $(seq 0 500); do
     rm -rf out
+    mkdir out
     code=0
-    (FAULT=$fault GOOD_WRITES=$writes LD_PRELOAD=$failing_disk "$compose" deck.txt out $tiny $flip
+    (env FAULT=$fault GOOD_$kind=$calls LD_PRELOAD=$failing_disk "$compose" deck.txt out $tiny $flip
       exit) > /dev/null 2>&1 || code=$?
     for sheet in $(ls out | sed -n 's/-[a-z]*\.ppm$//p'); do
       cmp whole/$sheet-front.ppm out/$sheet-front.ppm
@@ -240,12 +242,78 @@ stop_at_every_write() {
     done
     [ $code = 0 ] && break
     same $code $fault_code
+    [ $fault = kill ] || same "$(ls -A out 2>&1)" ''
   done
   same $code 0
-  [ $writes -ge 4 ]  # Each file takes a write, so the faults did reach them.
+  [ $calls -ge 4 ]  # Each file takes such a call, so the faults did reach them.
   diff -r whole out
 }
 for flip in flip=long-edge flip=short-edge; do
-  stop_at_every_write full 1 $flip
-  stop_at_every_write kill 137 $flip
+  stop_at_every WRITES full 1 $flip
+  stop_at_every WRITES kill 137 $flip
+  stop_at_every RENAMES full 1 $flip
+  stop_at_every ALLOCATIONS full 1 $flip
+done
+
+# No kind of bad line leaves anything, however far the job has got.
+for copies in $(seq 0 10); do
+  for bad in '1 front.ppm' '1x front.ppm back.ppm' '-1 front.ppm back.ppm' '1 lost.ppm back.ppm' \
+    '1 front.ppm deck.txt' '1 front.ppm square.ppm' '1 front.ppm short.ppm' '1 front.ppm windows.ppm'; do
+    alone=$(run "\n$bad")
+    same "${alone#compose: line 2: * (}" '1)'
+    same "$(run "$copies front.ppm back.ppm\n$bad")" "$alone"
+    same "$(ls -A out 2>&1)" ''
+  done
+done
+
+# If one file can't be removed, the rest still are, and the first failure is the one that's reported.
+lost="compose: line 2: lost.ppm can't be opened (1)"
+written='0001-front.ppm 0001-back.ppm 0002-front.ppm 0002-back.ppm'
+unfinished='0003-front.ppm.part 0003-back.ppm.part'
+printf '10 front.ppm back.ppm\n1 lost.ppm back.ppm' > deck.txt
+for stuck in $written $unfinished; do
+  rm -r out
+  code=0
+  output=$(STUCK_FILE=out/$stuck LD_PRELOAD=$failing_disk "$compose" deck.txt out $tiny 2>&1) || code=$?
+  same "$output ($code)" "$lost"
+  same "$(ls -A out)" $stuck
+done
+
+# Runs a command while a job waits halfway down its third sheet, and then ends the job's list with the
+# first argument. It prints the job's output and exit code.
+meanwhile() {
+  last_line=$1
+  shift
+  rm -rf out
+  {
+    printf '10 front.ppm back.ppm\r'  # The job mustn't wait to see whether an LF follows.
+    for _ in $(seq 3000); do
+      [ -s out/0003-back.ppm.part ] && break
+      sleep 0.02
+    done
+    sleep 0.02  # The clock that dates files can take 10 ms to tick.
+    [ -s out/0003-back.ppm.part ] && "$@" && echo "$last_line"
+  } > slow-deck &
+  code=0
+  output=$("$compose" slow-deck out $tiny 2>&1) || code=$?
+  wait $!
+  echo "$output ($code)"
+}
+
+# These put my own file at a path. It's as long as a sheet, so its size doesn't give it away.
+sed s/A/Z/ whole/0001-front.ppm > mine
+move_over() { cp mine copy && mv copy "$1"; }
+write_over() { cat mine > "$1"; }
+make_anew() { rm -f "$1" && cp mine "$1"; }
+link_to() { ln -sf ../mine "$1"; }
+
+# A file that has taken a finished sheet's place is mine, and so is a sheet that I've renamed.
+for name in $written; do
+  for put in move_over write_over make_anew link_to; do
+    same "$(meanwhile '1 lost.ppm back.ppm' $put out/$name)" "$lost"
+    same "$(ls -A out)" $name
+    cmp mine out/$name
+  done
+  same "$(meanwhile '1 lost.ppm back.ppm' mv out/$name out/saved.ppm)" "$lost"
+  same "$(ls -A out)" saved.ppm
 done

@@ -1,23 +1,61 @@
-// compose_test.sh preloads this, to make the disk fail after GOOD_WRITES writes. If FAULT is "kill",
-// the next write kills the program. Otherwise that write and all later ones find the disk full.
+// The tests of the command preload this, and choose its faults by these variables:
+//   GOOD_WRITES       After this many writes the disk is full, or if FAULT is "kill", the next write
+//                     kills the program.
+//   GOOD_RENAMES      After this many renames there's no room for another.
+//   GOOD_ALLOCATIONS  After this many uses of `new` there's no memory for another.
+//   STUCK_FILE        The file at this path can't be removed.
+#include <fcntl.h>
 #include <sys/syscall.h>
 #include <sys/uio.h>
 #include <unistd.h>
 
 #include <cerrno>
+#include <climits>
 #include <csignal>
+#include <cstdio>
 #include <cstdlib>
+#include <new>
 #include <string_view>
 
-extern "C" ssize_t writev(int file, const iovec *parts, int count) {
-  static long writes_left = std::atol(std::getenv("GOOD_WRITES"));
-  if (file <= STDERR_FILENO || writes_left-- > 0) return syscall(SYS_writev, file, parts, count);
-  if (std::string_view(std::getenv("FAULT")) == "kill") std::raise(SIGKILL);
-  errno = ENOSPC;
+static long allowance(const char *name) {
+  const char *value = std::getenv(name);
+  return value ? std::atol(value) : LONG_MAX;
+}
+
+static bool is_set_to(const char *name, std::string_view wanted) {
+  const char *value = std::getenv(name);
+  return value && value == wanted;
+}
+
+static int fail_with(int error) {
+  errno = error;
   return -1;
+}
+
+extern "C" ssize_t writev(int file, const iovec *parts, int count) {
+  static long writes_left = allowance("GOOD_WRITES");
+  if (file <= STDERR_FILENO || writes_left-- > 0) return syscall(SYS_writev, file, parts, count);
+  if (is_set_to("FAULT", "kill")) std::raise(SIGKILL);
+  return fail_with(ENOSPC);
 }
 
 extern "C" ssize_t write(int file, const void *bytes, size_t size) {
   const iovec part{const_cast<void *>(bytes), size};
   return writev(file, &part, 1);
+}
+
+extern "C" int rename(const char *from, const char *to) {
+  static long renames_left = allowance("GOOD_RENAMES");
+  return renames_left-- > 0 ? renameat(AT_FDCWD, from, AT_FDCWD, to) : fail_with(ENOSPC);
+}
+
+extern "C" int remove(const char *path) {
+  return is_set_to("STUCK_FILE", path) ? fail_with(EPERM) : unlink(path);
+}
+
+void *operator new(std::size_t size) {
+  static long allocations_left = allowance("GOOD_ALLOCATIONS");
+  void *memory = allocations_left-- > 0 ? std::malloc(size) : nullptr;
+  if (!memory) throw std::bad_alloc();
+  return memory;
 }
