@@ -1,20 +1,21 @@
 # Notes
 
 ## Open questions
-- **Should a `compose` that fails remove the sheets that it had finished?** It leaves them, so the
-  folder holds part of the deck, and only the message and the exit code say so.
 - **Should a byte order mark inside a comment be refused?** If a list ends in a comment with no line
   ending, and another is joined to it, the second's first line becomes part of that comment, and its
   card isn't printed. A mark there would show it, but nothing else about encoding is to be checked.
 
 ## Rules that must always hold
 1. Every front has its own back exactly behind it, when I flip the sheet the way I chose.
-2. I get each card exactly as often as I ordered it.
+2. I get each card exactly as often as I ordered it, however my list's lines end.
 3. No cut mark touches my artwork, or its extended edge.
 4. After a flush every sheet is whole, and the places left over are blank on both sides.
 5. A card that I cut out is my artwork, pixel for pixel, and a cut that's a little off shows no paper.
 6. No more than one strip of cards is held, however large my deck is.
 7. A call that's refused changes nothing.
+8. If `compose` reports a failure, it leaves none of its sheets that it can remove, so I can correct
+   the cause and run the same command again.
+9. `compose` never removes a file that it didn't write.
 
 ## Other rules
 - All cards of a job are cut to one size. They fill the front from left to right and top to bottom,
@@ -36,4 +37,6 @@
 - `compose` refuses an image with bytes left over, apart from a last line feed that can't have moved
   its pixels. Of several images in one file, it prints the first.
 - `compose` writes a sheet's sides under names that end in .part, and renames one and then the other
-  once both are whole. It removes such files if it fails, but not if it's killed.
+  once both are whole.
+- A finished sheet that I rename, replace, edit or touch while the job runs is mine from then on, and
+  stays if the job fails.

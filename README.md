@@ -22,6 +22,12 @@ That writes both sides of two sheets, as PPM files. Run `dist/compose` alone to 
 - An image is an 8-bit binary PPM file. A comment in its header ends at its first CR or LF, and has to
   come before the 255. One after the 255 gets the image refused, and so do spare bytes, such as the LF
   of a header that ends in CR LF. NOTES.md says which trailing bytes are allowed.
+- A job that fails removes every sheet that it wrote, finished or not, so the same command can be run
+  again. It leaves the folder, and any file of yours. It reports its first failure, even if a removal
+  fails too. To know its own files, it keeps 64 bytes of memory for each sheet.
+- **A job that's killed, as by Ctrl-C, removes nothing.** It leaves its finished sheets, which are only
+  part of the deck, and the one under way in files that end in .part. A kill just as a sheet is
+  finished can leave its front named, and its back still a .part. Empty the folder before the next try.
 
 ## Call it
 For each card, call `begin_card`, push the rows of both faces, and collect the sheet rows that are

@@ -1,5 +1,7 @@
 // Turns a list of PPM card images into PPM print sheets. It holds only a row of each file.
 #include <charconv>
+#include <cstdio>
+#include <deque>
 #include <iomanip>
 #include <iostream>
 #include <map>
@@ -9,6 +11,7 @@
 #include <utility>
 
 #include "cardsheet.hpp"
+#include "files.hpp"
 #include "ppm.hpp"
 
 using namespace cardsheet;
@@ -76,14 +79,24 @@ static void apply_option(const std::string &option, Settings &settings) {
   else throw std::runtime_error("unknown option: " + option);
 }
 
+// A job that ends before it's finished removes the sheets that it wrote.
 class Job {
  public:
   Job(const Settings &settings, const fs::path &folder)
-      : composer_(settings), folder_(folder), height_(settings.sheet_height),
+      : composer_(settings), folder_(folder / ""), height_(settings.sheet_height),
         front_row_(settings.sheet_width), back_row_(settings.sheet_width) {
     // Sheets that were left by a longer job would be printed along with these.
     fs::create_directories(folder);
     if (!fs::is_empty(folder)) throw std::runtime_error(folder.string() + " isn't empty");
+  }
+
+  // The writers remove the sheet that's under way.
+  ~Job() {
+    if (is_finished_) return;
+    for (std::int64_t sheet = 0; sheet < std::ssize(sheets_); sheet++) {
+      files::remove_if_unchanged(sheet_path(sheet, "front"), sheets_[sheet].front);
+      files::remove_if_unchanged(sheet_path(sheet, "back"), sheets_[sheet].back);
+    }
   }
 
   void add_card(std::int64_t copies, const fs::path &front_path, const fs::path &back_path) {
@@ -98,10 +111,15 @@ class Job {
   std::int64_t finish() {
     composer_.flush();
     write_waiting_rows();
-    return sheets_;
+    is_finished_ = true;
+    return std::ssize(sheets_);
   }
 
  private:
+  struct SheetStamps {
+    files::Stamp front, back;
+  };
+
   void push_rows(Side side, ppm::Reader &image) {
     for (std::int64_t y = 0; y < image.height; y++) composer_.push_row(side, image.read_row());
   }
@@ -115,27 +133,29 @@ class Job {
       front_->write_row(place->front_y, front_row_);
       back_->write_row(place->back_y, back_row_);
       if (place->front_y == height_ - 1) {
-        // Neither side is kept until both are written.
-        front_->close();
-        back_->close();
+        // Neither side is kept until both are written, and ~Job knows of them.
+        sheets_.push_back({front_->close(), back_->close()});
         front_->keep();
         back_->keep();
-        sheets_++;
       }
     }
   }
 
-  fs::path sheet_path(std::int64_t sheet, const char *side) const {
-    std::ostringstream name;
-    name << std::setfill('0') << std::setw(4) << sheet + 1 << '-' << side << ".ppm";
-    return folder_ / name.str();
+  // The path lasts until the next call. Its room is reused, so ~Job works when memory has run out.
+  const char *sheet_path(std::int64_t sheet, const char *side) {
+    char name[32];
+    std::snprintf(name, sizeof name, "%04lld-%s.ppm", sheet + 1LL, side);
+    return sheet_path_.assign(folder_).append(name).c_str();
   }
 
   Composer composer_;  // This comes first, since it checks the width that the rows are given.
-  fs::path folder_;
-  std::int64_t height_, sheets_ = 0;
+  std::string folder_;  // This ends in a slash.
+  std::string sheet_path_;
+  std::int64_t height_;
   std::vector<Pixel> front_row_, back_row_;
   std::optional<ppm::Writer> front_, back_;
+  std::deque<SheetStamps> sheets_;
+  bool is_finished_ = false;
 };
 
 // Reads lines that end at LF, at CR LF or at CR alone. It never reads past a line's first ending

@@ -10,6 +10,8 @@
 #include <string>
 #include <vector>
 
+#include "files.hpp"
+
 namespace ppm {
 
 using Path = std::filesystem::path;
@@ -80,22 +82,14 @@ class Reader {
   std::vector<std::uint32_t> row_;
 };
 
-// Takes rows in any order. So that it won't be printed too soon, the file's name ends in .part until
-// it's kept. One that's never kept is removed, unless the program is killed.
+// Takes rows in any order. The file is a draft until it's kept.
 class Writer {
  public:
   Writer(const Path &path, std::int64_t width, std::int64_t height)
-      : path_(path), draft_path_(path.string() + ".part"), file_(draft_path_, std::ios::binary) {
+      : path_(path), draft_(path), file_(draft_.path(), std::ios::binary) {
     if (!file_) fail(path_, "can't be created");
     file_ << "P6\n" << width << ' ' << height << "\n255\n";
     first_row_ = file_.tellp();
-  }
-
-  ~Writer() {
-    if (is_kept_) return;
-    file_.close();
-    std::error_code ignored;  // Another error is already on its way to the user.
-    std::filesystem::remove(draft_path_, ignored);
   }
 
   void write_row(std::int64_t y, std::span<const std::uint32_t> row) {
@@ -110,25 +104,26 @@ class Writer {
     if (!file_.write(bytes_.data(), bytes_.size())) fail(path_, "can't be written");
   }
 
-  // Writes out whatever is still buffered.
-  void close() {
+  // Writes out whatever is still buffered, and returns the finished file's stamp.
+  files::Stamp close() {
     if (file_.is_open()) file_.close();
-    if (!file_) fail(path_, "can't be written");
+    const auto stamp = files::stamp_of(draft_.path());
+    if (!file_ || !stamp) fail(path_, "can't be written");
+    return *stamp;
   }
 
   // Closes the file, and gives it its own name.
   void keep() {
     close();
-    std::filesystem::rename(draft_path_, path_);
-    is_kept_ = true;
+    draft_.keep();
   }
 
  private:
-  Path path_, draft_path_;
+  Path path_;
+  files::Draft draft_;
   std::ofstream file_;
   std::streamoff first_row_;
   std::vector<char> bytes_;
-  bool is_kept_ = false;
 };
 
 }  // namespace ppm
