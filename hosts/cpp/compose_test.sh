@@ -317,3 +317,8 @@ for name in $written; do
   same "$(meanwhile '1 lost.ppm back.ppm' mv out/$name out/saved.ppm)" "$lost"
   same "$(ls -A out)" saved.ppm
 done
+
+# A file of mine that has the name of a later sheet stops the job.
+same "$(meanwhile '' write_over out/0003-back.ppm)" 'compose: out/0003-back.ppm is in the way (1)'
+same "$(ls -A out)" 0003-back.ppm
+cmp mine out/0003-back.ppm
