@@ -322,3 +322,38 @@ done
 same "$(meanwhile '' write_over out/0003-back.ppm)" 'compose: out/0003-back.ppm is in the way (1)'
 same "$(ls -A out)" 0003-back.ppm
 cmp mine out/0003-back.ppm
+
+# Whichever of its names I take, and however the job ends, my file is still there and is still mine.
+# Eight more cards make five sheets. A job that fails leaves nothing else.
+later='0003-front.ppm 0003-back.ppm 0004-front.ppm 0004-back.ppm 0004-front.ppm.part 0004-back.ppm.part'
+more='8 front.ppm back.ppm'
+mine_sum=$(cksum < mine)
+for name in $unfinished $later; do
+  for put in move_over make_anew link_to; do
+    for last_line in '1 lost.ppm back.ppm' "$more"; do
+      [ "$last_line" = "$more" ] && why="out/$name is in the way" || why="lost.ppm can't be opened"
+      same "$(meanwhile "$last_line" $put out/$name)" "compose: line 2: $why (1)"
+      same "$(ls -A out)" $name
+      same "$(cksum < out/$name)" "$mine_sum"
+    done
+  done
+  same "$(meanwhile "$more" ln -sf nowhere out/$name)" "compose: line 2: out/$name is in the way (1)"
+  same "$(ls -A out) $(readlink out/$name)" "$name nowhere"
+done
+same "$(meanwhile "$more" move_over out/0006-front.ppm)" '5 sheets (0)'
+cmp mine out/0006-front.ppm
+
+# Of jobs that race for one folder, at most one succeeds, and the folder holds just its sheets.
+for letter in A B; do
+  same "$(run "40 $letter.ppm $letter.ppm" $in_a_row)" '10 sheets (0)'
+  mv deck.txt $letter.txt
+  mv out sheets-$letter
+done
+mkdir sheets-  # Both may fail.
+for _ in $(seq 50); do
+  rm -rf out
+  winner=$(for letter in A B; do
+    "$compose" $letter.txt out $tiny $in_a_row > /dev/null 2>&1 && echo $letter &
+  done; wait)
+  diff -r "sheets-$winner" out
+done
