@@ -38,5 +38,7 @@
   its pixels. Of several images in one file, it prints the first.
 - `compose` writes a sheet's sides under names that end in .part, and renames one and then the other
   once both are whole.
+- If a file of mine has a name that the job needs, with or without .part, the job fails with
+  `PATH is in the way`, and my file stays.
 - A finished sheet that I rename, replace, edit or touch while the job runs is mine from then on, and
   stays if the job fails.

@@ -86,7 +86,9 @@ class Reader {
 class Writer {
  public:
   Writer(const Path &path, std::int64_t width, std::int64_t height)
-      : path_(path), draft_(path), file_(draft_.path(), std::ios::binary) {
+      : path_(path), draft_(path) {
+    // With `in`, this neither creates a file nor empties one.
+    file_.open(draft_.path(), std::ios::binary | std::ios::in);
     if (!file_) fail(path_, "can't be created");
     file_ << "P6\n" << width << ' ' << height << "\n255\n";
     first_row_ = file_.tellp();
@@ -107,7 +109,7 @@ class Writer {
   // Writes out whatever is still buffered, and returns the finished file's stamp.
   files::Stamp close() {
     if (file_.is_open()) file_.close();
-    const auto stamp = files::stamp_of(draft_.path());
+    const auto stamp = draft_.stamp();
     if (!file_ || !stamp) fail(path_, "can't be written");
     return *stamp;
   }

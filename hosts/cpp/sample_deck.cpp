@@ -8,6 +8,8 @@
 
 static void draw_face(const ppm::Path &path, int pips, std::uint32_t ground, std::uint32_t figure) {
   const int width = 750, height = 1050, pip_pitch = 90, pip_radius = 32;
+  std::filesystem::remove(path);  // A writer won't replace an earlier run's files.
+  std::filesystem::remove(path.string() + ".part");
   ppm::Writer file(path, width, height);
   std::vector<std::uint32_t> row(width);
   for (int y = 0; y < height; y++) {

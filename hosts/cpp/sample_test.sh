@@ -6,6 +6,8 @@ work=$(mktemp -d)
 trap 'rm -r "$work"' EXIT
 cd "$work"
 "$dist/sample_deck" .
+touch front-1.ppm.part
+"$dist/sample_deck" .  # It can be run again, even if it was killed.
 
 same() { [ "$1" = "$2" ] || { printf 'got:      %s\nexpected: %s\n' "$1" "$2"; exit 1; }; }
 
