@@ -41,4 +41,4 @@
 - If a file of mine has a name that the job needs, with or without .part, the job fails with
   `PATH is in the way`, and my file stays.
 - A finished sheet that I rename, replace, edit or touch while the job runs is mine from then on, and
-  stays if the job fails.
+  stays if the job fails. A .part file that I write into is still the job's.

@@ -25,6 +25,8 @@ That writes both sides of two sheets, as PPM files. Run `dist/compose` alone to 
 - A job that fails removes every sheet that it wrote, finished or not, so the same command can be run
   again. It leaves the folder, and any file of yours. It reports its first failure, even if a removal
   fails too. To know its own files, it keeps 64 bytes of memory for each sheet.
+- A job never replaces a file of yours, and fails if one is in a sheet's way. It looks just before it
+  renames or removes a file, so it can miss only one that takes that very name in the instant between.
 - **A job that's killed, as by Ctrl-C, removes nothing.** It leaves its finished sheets, which are only
   part of the deck, and the one under way in files that end in .part. A kill just as a sheet is
   finished can leave its front named, and its back still a .part. Empty the folder before the next try.
@@ -119,12 +121,15 @@ which is why the header that it generates calls them "not proved".
 ## What's only tested
 - The bytes of memory that a job holds, both between calls and within one.
 - Which reason is given for bad settings.
-- All of the C++: the class, the command and its PPM files.
+- All of the C++: the class, the command and its PPM files. That includes reading every card from
+  your list, removing a failed job's sheets, and leaving your own files alone.
 
 The tests also compare thousands of random jobs with a plain composer, pixel for pixel, including jobs
 whose calls come in any order. They flip the sheets, cut them along the marks, and check the pile
 against the order. test/hosts.sh tests the C++ side, with a deck of 500 full-size cards and one of
-300,000 tiny ones. It also kills the command, and fills its disk, at each write of a small job.
+300,000 tiny ones. It also kills the command, and fills its disk, at each write of a small job. It
+fails each of that job's renames and allocations, puts files in a running job's way, and races two
+jobs for one folder.
 
 ## What's checked as it runs
 - That a flip, a rotation or a side from C++ is one of its named values.
