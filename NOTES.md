@@ -1,26 +1,35 @@
 # Notes
 
 ## Open questions
-- **Should a byte order mark inside a comment be refused?** If a list ends in a comment with no line
-  ending, and another is joined to it, the second's first line becomes part of that comment, and its
-  card isn't printed. A mark there would show it, but nothing else about encoding is to be checked.
+- **If the card is square, should an image of a template's size with its sides swapped be printed?**
+  It's sideways "unless the card is square", which could mean that it's then upright, or that it doesn't
+  fit. `compose` refuses it, since it may have been turned, and would be printed on its side. To print it
+  as it's stored, give its size as another template.
 
 ## Rules that must always hold
 1. Every front has its own back exactly behind it, when I flip the sheet the way I chose.
 2. I get each card exactly as often as I ordered it, however my list's lines end.
 3. No cut mark touches my artwork, or its extended edge.
 4. After a flush every sheet is whole, and the places left over are blank on both sides.
-5. A card that I cut out is my artwork, pixel for pixel, and a cut that's a little off shows no paper.
-6. No more than one strip of cards is held, however large my deck is.
+5. A card that I cut out is my artwork, pixel for pixel, just as if I'd cropped it myself, and a cut
+   that's a little off shows no paper.
+6. No more is held than one strip of cards with the job's bleed, however large my deck or my images are.
 7. A call that's refused changes nothing.
 8. If `compose` reports a failure, it leaves none of its sheets that it can remove, so I can correct
    the cause and run the same command again.
 9. `compose` never removes a file that it didn't write.
+10. Wherever my artwork reaches into the job's bleed, that's what is printed there, pixel for pixel, on
+    both sides. None of it is printed beyond the job's bleed.
 
 ## Other rules
 - All cards of a job are cut to one size. They fill the front from left to right and top to bottom,
   in the order that they were pushed, with a card's copies together.
-- Artwork ends where the card is cut, and has no bleed of its own.
+- A face may have its own bleed, at the left, top, right and bottom of the image as it's pushed. What's
+  inside is the cut card, whose size decides whether the face is sideways. A square one is upright.
+- Own bleed turns with its face, and fills as much of the job's bleed as it reaches. Past that, the
+  image's nearest pixel is repeated. The grid and the marks don't move.
+- Every row of an image is pushed whole, but own bleed that's dropped or lacking takes no memory.
+- A wrong inner size, a negative own bleed, or an image with a side over 2^28 is a wrong face size.
 - Memory is taken as each card begins, so a job can run out of it partway through.
 - The grid is centered on the front. An odd pixel left over goes to the right or the bottom.
 - A card that's laid sideways has its top to the right, on the front. If as many fit either way, the
@@ -34,6 +43,12 @@
 - Both sides of every sheet have all of their marks, even around blanks, so a stack can be cut at once.
 - A card with 0 copies is accepted, and not printed.
 - A flush adds no sheet if none is begun. Cards that are pushed after it start a new sheet.
+- `compose` matches an image's size to the card either way round, then to a template, and then to a
+  template that's sideways. The card is centered, with an odd pixel at the stored image's right or bottom.
+- An image that matches none of those fails the job, even with 0 copies, and is named with its size. If
+  both faces are wrong, the front is named.
+- A template that's malformed, or narrower or shorter than the card, is refused before the folder is made.
+- A comment in a list runs to the end of its line, whatever it holds, even a byte order mark.
 - `compose` refuses an image with bytes left over, apart from a last line feed that can't have moved
   its pixels. Of several images in one file, it prints the first.
 - `compose` writes a sheet's sides under names that end in .part, and renames one and then the other
