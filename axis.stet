@@ -96,8 +96,3 @@ pub fn Axis.is_near_cut(self, position: Length, inside: Length, outside: Length)
     0 <= index < @count and -inside < @distance_from(index, position) <= outside
   })
 }
-
-// Returns the pixel of a card's artwork that's nearest to a position, which is what a bleed shows.
-pub fn Axis.nearest_pixel(self, index: Length, position: Length) -> Length {
-  (position - @card_start(index)).clamp(0, @card - 1)
-}

@@ -24,13 +24,18 @@ pub spec fn Card.times(self, copies: Int) -> List<Card> { range_list(0, copies).
 
 pub spec fn Card.is_whole(self) -> Bool { @front.is_whole() and @back.is_whole() }
 
-// Returns the front's pixel and the one right behind it, on a cut card that's held upright.
+// Returns the front's pixel and the one right behind it, on a card that's held upright. Positions
+// are counted from the cut's top left corner, so those in the bleed can be negative.
 spec fn Card.upright_pixels(self, width: Int, height: Int, x: Int, y: Int) -> (Pixel?, Pixel?) {
   // The back reads correctly when the card is turned over like a page. A face that's pushed
   // sideways has its top at the card's left edge, as seen from the front.
   (
-    if @front.width == width { @front.pixel(x, y) } else { @front.pixel(height - 1 - y, x) },
-    if @back.width == width { @back.pixel(width - 1 - x, y) } else { @back.pixel(y, x) },
+    if @front.cut_width() == width {
+      @front.nearest(x, y)
+    } else {
+      @front.nearest(height - 1 - y, x)
+    },
+    if @back.cut_width() == width { @back.nearest(width - 1 - x, y) } else { @back.nearest(y, x) },
   )
 }
 
@@ -44,20 +49,22 @@ pub spec fn Card.pixels(self, layout: Layout, x: Int, y: Int) -> (Pixel?, Pixel?
   }
 }
 
-// Whether what's stored is this card, pixel for pixel on both sides.
+// Whether what's stored is this card, pixel for pixel on both sides, as far as the job's bleed
+// goes.
 pub spec fn Card.is_stored_as(self, layout: Layout, artwork: Artwork) -> Bool {
-  every y in 0..layout.down.card {
-    every x in 0..layout.across.card {
-      @pixels(layout, x, y) == (artwork.front.pixel(x, y), artwork.back.pixel(x, y))
+  Layout { across, down, .. } = layout
+  every y in -down.bleed..down.card + down.bleed {
+    every x in -across.bleed..across.card + across.bleed {
+      @pixels(layout, x, y) == (artwork.front.nearest(x, y), artwork.back.nearest(x, y))
     }
   }
 }
 
-// Returns what lies at a position within a place, where a bleed repeats the nearest edge. `cards`
-// fill the strip from the left, and a place that has none is blank.
+// Returns what lies at a position within a place or its bleed. `cards` fill the strip from the
+// left, and a place that has none is blank.
 spec fn in_place(layout: Layout, cards: [Card], column: Int, x: Int, y: Int) -> (Pixel?, Pixel?) {
   if column >= cards.size { return (layout.paper, layout.paper) }
-  cards[column].pixels(layout, x.clamp(0, layout.across.card - 1), y.clamp(0, layout.down.card - 1))
+  cards[column].pixels(layout, x, y)
 }
 
 // Whether two rows are row `y` of a sheet's front, and the one against it, when `cards` are next in
@@ -130,8 +137,8 @@ pub proof fn stored_cards_are_printed(
         (front.get(x), back.get(if layout.flips_left_to_right { across.sheet - 1 - x } else { x }))
           == cards[column].pixels(
             layout,
-            across.nearest_pixel(column, x),
-            down.nearest_pixel(strip, y),
+            x - across.first_pixel(column),
+            y - down.first_pixel(strip),
           )
       }
     }

@@ -6,8 +6,9 @@
 // A panic would cost the caller its job, so every index and sum is proved.
 must only panic explicitly
 
+import ./bleed { OwnBleed, Span }
 import ./card { Card, are_printed, stored_cards_are_printed }
-import ./face { Builder, Turn }
+import ./face { Builder, Shape, Turn }
 import ./image { Image }
 import ./layout { BadSettings, Layout, Pixel, Settings }
 import ./sheet { Artwork, Cursor, Side }
@@ -29,9 +30,10 @@ pub data RowPlace {
 // Why a call was refused. A refused call changes nothing.
 pub type Refusal =
   | negative_copies
-  // A face isn't the size of the card, either way round.
+  // Without its own bleed, a face isn't the size of the card, either way round. Or a length of own
+  // bleed is negative, or a side of the image is more than 2^28.
   | wrong_face_size
-  // A row isn't as wide as its face, or as the sheet.
+  // A row isn't as wide as its face's whole image, or as the sheet.
   | wrong_row_size
   // That face already has all of its rows, or no card has been begun.
   | unexpected_row
@@ -65,7 +67,7 @@ pub type Composer {
   }
   // No card can join a strip once its rows have begun to come out.
   claim @cursor.is_at_top_of_strip(@layout) or @has_rows_waiting()
-  claim @cursor.is_valid(@layout)
+  claim @cursor.is_valid(@layout) and @layout.across.bleed == @layout.down.bleed
   claim @strip.columns == @layout.across.count and sheet.all_fit(@layout, @strip.cards)
   claim if @incoming is some(card) {
     is_turned_to_fit(@layout, card.front) and is_turned_to_fit(@layout, card.back)
@@ -108,7 +110,8 @@ export fn Composer.grid(self) -> Grid {
   }
 }
 
-// Begins a card. A face whose width and height are swapped is turned to fit.
+// Begins a card whose faces have no bleed of their own. A face whose width and height are swapped
+// is turned to fit.
 export fn Composer.begin_card(edit self, copies: Int, front: ImageSize, back: ImageSize)
     fails Refusal {
   claim never panics
@@ -117,8 +120,8 @@ export fn Composer.begin_card(edit self, copies: Int, front: ImageSize, back: Im
     @incoming is some(card)
       and card.copies == copies
       and card.pushed() == Card {
-        front: Image { width: front.width, height: front.height, rows: [] },
-        back: Image { width: back.width, height: back.height, rows: [] },
+        front: Image { width: front.width, height: front.height, own_bleed: OwnBleed {}, rows: [] },
+        back: Image { width: back.width, height: back.height, own_bleed: OwnBleed {}, rows: [] },
       }
   }
 
@@ -127,7 +130,48 @@ export fn Composer.begin_card(edit self, copies: Int, front: ImageSize, back: Im
   // A good card is always accepted in its turn, and a refusal gives a true reason.
   spec is_busy = old @incoming is not none
   spec is_waiting = (old self).has_rows_waiting()
-  spec has_right_size = is_card_size(old @layout, front) and is_card_size(old @layout, back)
+  spec has_right_size =
+    is_card_size(old @layout, front, OwnBleed {}) and is_card_size(old @layout, back, OwnBleed {})
+
+  claim succeeds == (not is_busy and not is_waiting and copies >= 0 and has_right_size)
+  claim succeeds
+    or (fails :card_unfinished and is_busy)
+    or (fails :rows_waiting and is_waiting)
+    or (fails :negative_copies and copies < 0)
+    or (fails :wrong_face_size and not has_right_size)
+
+  @begin_card_with_bleed(copies, front, OwnBleed {}, back, OwnBleed {})
+}
+
+// Begins a card whose faces have their own bleed. Each size is that of a whole image, and what lies
+// inside its own bleed is the cut card, either way round. Own bleed that goes further than the
+// job's is dropped, but still has to be pushed.
+export fn Composer.begin_card_with_bleed(
+  edit self,
+  copies: Int,
+  front: ImageSize,
+  front_bleed: OwnBleed,
+  back: ImageSize,
+  back_bleed: OwnBleed,
+) fails Refusal {
+  claim never panics
+  claim if fails { identical(self, old self) }
+  claim if succeeds {
+    @incoming is some(card)
+      and card.copies == copies
+      and card.pushed() == Card {
+        front: Image { width: front.width, height: front.height, own_bleed: front_bleed, rows: [] },
+        back: Image { width: back.width, height: back.height, own_bleed: back_bleed, rows: [] },
+      }
+  }
+
+  claim identical(self, Composer { ..old self, incoming: @incoming })
+
+  // A good card is always accepted in its turn, and a refusal gives a true reason.
+  spec is_busy = old @incoming is not none
+  spec is_waiting = (old self).has_rows_waiting()
+  spec has_right_size =
+    is_card_size(old @layout, front, front_bleed) and is_card_size(old @layout, back, back_bleed)
 
   claim succeeds == (not is_busy and not is_waiting and copies >= 0 and has_right_size)
   claim succeeds
@@ -140,18 +184,28 @@ export fn Composer.begin_card(edit self, copies: Int, front: ImageSize, back: Im
   if @has_rows() { fail :rows_waiting }
   if copies < 0 { fail :negative_copies }
 
-  front_turn = turn_for(@layout, front) else fail :wrong_face_size
-  back_turn = turn_for(@layout, back) else fail :wrong_face_size
-  (width, height) = (@layout.across.card, @layout.down.card)
+  front_shape = shape_of(@layout, front, front_bleed) else fail :wrong_face_size
+  back_shape = shape_of(@layout, back, back_bleed) else fail :wrong_face_size
   @incoming = Incoming {
-    front: Builder(width, height, front_turn, is_mirrored: false),
-    back: Builder(width, height, back_turn, is_mirrored: true),
+    front: Builder(front_shape, @layout.across.bleed, is_mirrored: false),
+    back: Builder(back_shape, @layout.across.bleed, is_mirrored: true),
     copies,
   }
 }
 
-// Returns the turn that fits a face to its place. A sideways face is turned the opposite way to a
-// sideways grid, so that the two cancel, and the finished card is the same on either grid.
+// Returns none if the image isn't a face of the job's cards.
+fn shape_of(layout: Layout, size: ImageSize, own_bleed: OwnBleed) -> Shape? {
+  across = try Span.of(size.width, own_bleed.left, own_bleed.right)
+  down = try Span.of(size.height, own_bleed.top, own_bleed.bottom)
+  Shape {
+    across,
+    down,
+    turn: try turn_for(layout, ImageSize { width: across.card(), height: down.card() }),
+  }
+}
+
+// Returns the turn that fits a cut face to its place. A sideways face is turned the opposite way to
+// a sideways grid, so that the two cancel, and the finished card is the same on either grid.
 fn turn_for(layout: Layout, size: ImageSize) -> Turn? {
   place = (layout.across.card, layout.down.card)
   fits_turned = (size.height, size.width) == place
@@ -330,18 +384,28 @@ spec fn Composer.has_rows_waiting(self) -> Bool {
   @strip.queue_size() >= @layout.across.count or @is_flushing
 }
 
-// Whether a face is the size of the card, either way round.
-spec fn is_card_size(layout: Layout, size: ImageSize) -> Bool {
-  (size.width == layout.card_width() and size.height == layout.card_height())
-    or (size.width == layout.card_height() and size.height == layout.card_width())
+// Whether an image's lengths are in range, and what's inside its own bleed is the size of the card,
+// either way round.
+spec fn is_card_size(layout: Layout, size: ImageSize, own_bleed: OwnBleed) -> Bool {
+  OwnBleed { left, top, right, bottom } = own_bleed
+  (width, height) = (size.width - left - right, size.height - top - bottom)
+  left >= 0
+    and top >= 0
+    and right >= 0
+    and bottom >= 0
+    and max(size.width, size.height) <= 1 << 28
+    and ((width == layout.card_width() and height == layout.card_height())
+      or (width == layout.card_height() and height == layout.card_width()))
 }
 
 // Whether a face fills its place, and is turned so that the cut card is the right way up.
 spec fn is_turned_to_fit(layout: Layout, builder: Builder) -> Bool {
-  is_upright = builder.image().width == layout.card_width()
-  sheet.fits(layout, builder.face) and match builder.turn {
-    :straight => is_upright != layout.is_sideways
-    :clockwise => is_upright and layout.is_sideways
-    :counterclockwise => not is_upright and not layout.is_sideways
-  }
+  is_upright = builder.image().cut_width() == layout.card_width()
+  builder.bleed == layout.across.bleed
+    and sheet.fits(layout, builder.face)
+    and match builder.shape.turn {
+      :straight => is_upright != layout.is_sideways
+      :clockwise => is_upright and layout.is_sideways
+      :counterclockwise => not is_upright and not layout.is_sideways
+    }
 }

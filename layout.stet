@@ -25,10 +25,11 @@ pub data Marks {
 pub data Settings {
   sheet_width: Int,
   sheet_height: Int,
-  // The size of a card once it's cut, which is also the size of its artwork.
+  // The size of a card once it's cut, which is also the size of its artwork without any own bleed.
   card_width: Int,
   card_height: Int,
-  // How far the artwork's edges are extended past each cut.
+  // How far printing goes past each cut. Where a face's own bleed falls short, its edges are
+  // extended.
   bleed: Int = 0,
   // The space between the bleeds of two neighbors.
   gap: Int = 0,

@@ -1,6 +1,7 @@
 // Walks down the sheets a row at a time, and paints each row on both sides.
 
-import ./axis { Length }
+import ./axis { Axis, Length }
+import ./bleed { Span }
 import ./face { Face }
 import ./layout { Layout, Pixel }
 import ./marks
@@ -56,8 +57,15 @@ pub fn Cursor.next(self, layout: Layout) -> Cursor {
   Cursor { ..self, strip: @strip + Int(@ends_strip(layout)), y: @y + 1 }
 }
 
+// Whether a face has the card's size, and holds nothing beyond the job's bleed.
 pub spec fn fits(layout: Layout, face: Face) -> Bool {
-  face.width == layout.across.card and face.height == layout.down.card
+  fits_along(layout.across, face.across) and fits_along(layout.down, face.down)
+}
+
+spec fn fits_along(line: Axis, span: Span) -> Bool {
+  span.size == span.before + line.card + span.after
+    and span.before <= line.bleed
+    and span.after <= line.bleed
 }
 
 pub spec fn all_fit(layout: Layout, cards: [Frozen<Artwork>]) -> Bool {
@@ -84,9 +92,9 @@ spec fn shows(
   every x in 0..row.size {
     every column in 0..cards.size {
       if is_in_place(layout, column, strip, x, y) {
-        row[x]
-          == cards[column].face(side)
-            .row(layout.down.nearest_pixel(strip, y))[layout.across.nearest_pixel(column, x)]
+        cards[column].face(side)
+            .nearest(x - layout.across.first_pixel(column), y - layout.down.first_pixel(strip))
+          == row[x]
       }
     }
       and (row[x] == marks.pixel_at(layout, x, y)
@@ -158,26 +166,35 @@ fn paint_side(
   marks.paint_row(layout, y, edit row)
   if down.distance_from(strip, y) > down.bleed { return }
 
-  artwork_y = down.nearest_pixel(strip, y)
+  card_y = y - down.card_start(strip)
   for column, card in cards {
     invariant shows(layout, cards[..column], side, strip, y, row)
 
+    face = card.face(side)
     paint_with_bleed(
-      card.face(side).row(artwork_y),
-      across.card_start(column),
-      across.bleed,
+      face.row((face.down.before + card_y).clamp(0, face.down.size - 1)),
+      across.card_start(column) - face.across.before,
+      across.bleed - face.across.before,
+      across.bleed - face.across.after,
       edit row,
     )
   }
 }
 
-// Copies a row of artwork to `start`, and repeats its first and last pixels outward.
-fn paint_with_bleed(artwork: [Pixel], start: Length, bleed: Length, edit row: [Pixel]) {
-  require artwork.size > 0, bleed <= start, start + artwork.size + bleed <= row.size
+// Copies a row of artwork to `start`, and repeats its first and last pixels outward, that many
+// times.
+fn paint_with_bleed(
+  artwork: [Pixel],
+  start: Length,
+  left: Length,
+  right: Length,
+  edit row: [Pixel],
+) {
+  require artwork.size > 0, left <= start, start + artwork.size + right <= row.size
 
   claim every x in 0..row.size {
     row[x]
-      == if start - bleed <= x < start + artwork.size + bleed {
+      == if start - left <= x < start + artwork.size + right {
         artwork[(x - start).clamp(0, artwork.size - 1)]
       } else {
         (old row)[x]
@@ -185,7 +202,7 @@ fn paint_with_bleed(artwork: [Pixel], start: Length, bleed: Length, edit row: [P
   }
 
   end = start + artwork.size
-  row[start - bleed..start].fill(artwork[0])
+  row[start - left..start].fill(artwork[0])
   row[start..end].copy_from(artwork)
-  row[end..end + bleed].fill(artwork[artwork.size - 1])
+  row[end..end + right].fill(artwork[artwork.size - 1])
 }

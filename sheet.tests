@@ -1,8 +1,9 @@
-import ./face { Builder }
+import ./face { Builder, Shape }
 import ./layout { Flip, Settings }
 
 fn face_of(top: Str, bottom: Str, is_mirrored: Bool) -> Face {
-  var builder = Builder(2, 2, :straight, is_mirrored)
+  two = Span.of(2, 0, 0) else panic("it has no own bleed")
+  var builder = Builder(Shape { across: two, down: two, turn: :straight }, 0, is_mirrored)
   for line in [top, bottom] { builder.add_row(line.bytes.map(byte => Pixel(byte))) }
   builder.face
 }
