@@ -1,6 +1,7 @@
 // Runs whole jobs through the library, and judges the sheets that come out.
 
 import random
+import ../bleed { OwnBleed }
 import ../cardsheet { Composer, ImageSize }
 import ../layout { Flip, Marks, Pixel, Rotation, Settings }
 import ../sheet { Side }
@@ -30,24 +31,53 @@ fn random_settings(edit rng: random.Rng) -> Settings {
   }
 }
 
-// One face in three is sideways.
-fn random_face(edit rng: random.Rng, settings: Settings) -> Image {
-  face = List.filled_by(settings.card_height, _ => {
-    List.filled_by(settings.card_width, _ => Pixel(ink + 1 + rng.below(1 << 30)))
-  })
+// Half of all faces have none. An edge can have less than the job's bleed, or as much, or more.
+fn random_own_bleed(edit rng: random.Rng) -> OwnBleed {
+  if rng.below(2) == 0 { return OwnBleed {} }
+  OwnBleed { left: rng.below(4), top: rng.below(4), right: rng.below(4), bottom: rng.below(4) }
+}
 
-  plain.turned(face, Int(rng.below(3) == 0))
+// One face in three is sideways.
+fn random_face(edit rng: random.Rng, settings: Settings, own: OwnBleed) -> Image {
+  var width = settings.card_width, height = settings.card_height
+  if rng.below(3) == 0 { swap(edit width, edit height) }
+  List.filled_by(own.top + height + own.bottom, _ => {
+    List.filled_by(own.left + width + own.right, _ => Pixel(ink + 1 + rng.below(1 << 30)))
+  })
+}
+
+fn random_order(edit rng: random.Rng, settings: Settings, copies: Int) -> Order {
+  front_bleed = random_own_bleed(edit rng)
+  back_bleed = random_own_bleed(edit rng)
+  front = random_face(edit rng, settings, front_bleed)
+  back = random_face(edit rng, settings, back_bleed)
+  Order { card: Pair { front, back }, front_bleed, back_bleed, copies }
 }
 
 fn random_deck(edit rng: random.Rng, settings: Settings) -> List<Order> {
   size = rng.below(8)
   List.filled_by(size, _ => {
-    card = Pair { front: random_face(edit rng, settings), back: random_face(edit rng, settings) }
-    Order { card, copies: [0, 1, 1, 2, 3, 11][rng.below(6)] }
+    copies = [0, 1, 1, 2, 3, 11][rng.below(6)]
+    random_order(edit rng, settings, copies)
   })
 }
 
 fn size_of(image: Image) -> ImageSize { ImageSize { width: image[0].size, height: image.size } }
+
+fn begin_order(edit composer: Composer, order: Order) {
+  Order { card, front_bleed, back_bleed, copies } = order
+  if front_bleed == OwnBleed {} and back_bleed == OwnBleed {} {
+    composer.begin_card(copies, size_of(card.front), size_of(card.back))
+  } else {
+    composer.begin_card_with_bleed(
+      copies,
+      size_of(card.front),
+      front_bleed,
+      size_of(card.back),
+      back_bleed,
+    )
+  }
+}
 
 // Returns false if no row was waiting.
 fn collect_row(edit composer: Composer, settings: Settings, edit sheets: List<Pair>) -> Bool {
@@ -74,7 +104,7 @@ fn compose(settings: Settings, deck: [Order]) -> List<Pair>? {
   var composer = Composer(settings) catch :card_does_not_fit { return none }
   var sheets = List<Pair>()
   for order in deck {
-    composer.begin_card(order.copies, size_of(order.card.front), size_of(order.card.back))
+    begin_order(edit composer, order)
     for row in order.card.front { composer.push_row(:front, row) }
     for row in order.card.back { composer.push_row(:back, row) }
     collect(edit composer, settings, edit sheets)
@@ -94,7 +124,7 @@ test "the sheets are those of the plain composer" {
 
 // Pushes that many of a card's rows, choosing a side at random for each.
 fn push_mixed(edit composer: Composer, order: Order, rows: Int, edit rng: random.Rng) {
-  composer.begin_card(order.copies, size_of(order.card.front), size_of(order.card.back))
+  begin_order(edit composer, order)
   var front = order.card.front[..], back = order.card.back[..]
   for _ in 0..rows {
     if rng.below(front.size + back.size) < front.size {
@@ -145,12 +175,12 @@ type Careless {
 }
 
 fn Careless.begin(edit self, edit rng: random.Rng) {
-  card = Pair { front: random_face(edit rng, @settings), back: random_face(edit rng, @settings) }
   copies = rng.below(9) - 1
-  @composer.begin_card(copies, size_of(card.front), size_of(card.back)) catch _ { return }
+  order = random_order(edit rng, @settings, copies)
+  begin_order(edit @composer, order) catch _ { return }
   expect @begun is none and copies >= 0
-  @begun = Order { card, copies }
-  @unsent = card
+  @begun = order
+  @unsent = order.card
 }
 
 fn Careless.push(edit self, side: Side, is_too_long: Bool) {
@@ -247,7 +277,8 @@ test "printing on both sides and cutting along the marks gives the deck, and the
     on_last_sheet = backs.size
   }
 
-  wanted = deck.flat_map(order => List.filled(order.copies, plain.finished(settings, order.card)))
+  wanted =
+    deck.flat_map(order => List.filled(order.copies, plain.finished(settings, order, bleed: 0)))
   blank = List.filled(settings.card_height, List.filled(settings.card_width, paper))
   blanks = List.filled(pile.size - wanted.size, Pair { front: blank, back: blank })
   turns = Int(Composer(settings).grid().is_sideways)

@@ -1,10 +1,11 @@
 // A slow, plain composer that pastes whole images onto whole sheets. It calls none of the library.
 
+import ../bleed { OwnBleed }
 import ../layout { Pixel, Settings }
 
 pub type Image = List<List<Pixel>>
 pub data Pair { front: Image, back: Image }
-pub data Order { card: Pair, copies: Int }
+pub data Order { card: Pair, front_bleed: OwnBleed, back_bleed: OwnBleed, copies: Int }
 
 // Returns the image after that many quarter turns clockwise.
 pub fn turned(take image: Image, quarters: Int) -> Image {
@@ -89,12 +90,22 @@ fn marked_sheet(settings: Settings, areas: [Area]) -> Image {
   })
 }
 
-fn paste(edit image: Image, face: Image, area: Area, bleed: Int) {
-  for y in -bleed..area.height + bleed {
-    for x in -bleed..area.width + bleed {
-      image[area.y + y][area.x + x] = face[y.clamp(0, area.height - 1)][x.clamp(0, area.width - 1)]
-    }
+fn paste(edit image: Image, face: Image, area: Area) {
+  for y in 0..area.height {
+    for x in 0..area.width { image[area.y + y][area.x + x] = face[y][x] }
   }
+}
+
+// Returns the image with just that much bleed all around. It takes each edge in turn to the top,
+// and there drops rows or repeats the first.
+fn with_bleed(take image: Image, own: OwnBleed, bleed: Int) -> Image {
+  for length in [own.top, own.left, own.bottom, own.right] {
+    for _ in bleed..length { _ = image.remove(0) }
+    for _ in length..bleed { image.insert(0, image[0]) }
+    image = turned(image, 1)
+  }
+
+  image
 }
 
 pub fn turns_like_a_page(settings: Settings) -> Bool {
@@ -104,11 +115,15 @@ pub fn turns_like_a_page(settings: Settings) -> Bool {
   }
 }
 
-// Returns a card as it is once it's cut, with any sideways face turned to fit.
-pub fn finished(settings: Settings, card: Pair) -> Pair {
+// Returns a card as it is once it's cut with that much bleed left on, and with any sideways face
+// turned to fit.
+pub fn finished(settings: Settings, order: Order, bleed: Int) -> Pair {
+  front = with_bleed(order.card.front, order.front_bleed, bleed)
+  back = with_bleed(order.card.back, order.back_bleed, bleed)
+  height = settings.card_height + 2 * bleed
   Pair {
-    front: turned(card.front, if card.front.size == settings.card_height { 0 } else { -1 }),
-    back: turned(card.back, if card.back.size == settings.card_height { 0 } else { 1 }),
+    front: turned(front, if front.size == height { 0 } else { -1 }),
+    back: turned(back, if back.size == height { 0 } else { 1 }),
   }
 }
 
@@ -133,12 +148,13 @@ pub fn compose(settings: Settings, deck: [Order]) -> List<Pair>? {
 
   front_turns = Int(is_sideways)
   back_turns = if is_page { -front_turns } else { 2 - front_turns }
-  cards = deck.flat_map(order => List.filled(order.copies, finished(settings, order.card)))
+  cards =
+    deck.flat_map(order => List.filled(order.copies, finished(settings, order, settings.bleed)))
   cards.chunks(fronts.size).map(batch => {
     var front = marked_sheet(settings, fronts), back = marked_sheet(settings, backs)
     for n, card in batch {
-      paste(edit front, turned(card.front, front_turns), fronts[n], settings.bleed)
-      paste(edit back, turned(card.back, back_turns), backs[n], settings.bleed)
+      paste(edit front, turned(card.front, front_turns), fronts[n].grown(settings.bleed))
+      paste(edit back, turned(card.back, back_turns), backs[n].grown(settings.bleed))
     }
 
     Pair { front, back }
