@@ -49,6 +49,21 @@ pub spec fn Card.pixels(self, layout: Layout, x: Int, y: Int) -> (Pixel?, Pixel?
   }
 }
 
+// Own bleed never shifts a card, turns it or gets onto it. What's inside the cuts is just what its
+// owner would get by cropping the artwork first.
+pub proof fn is_cut_as_if_cropped(layout: Layout, card: Card, cropped: Card, x: Int, y: Int) {
+  require cropped.front.is_cropped_from(card.front), cropped.back.is_cropped_from(card.back)
+  require has_card_size(layout, cropped.front), has_card_size(layout, cropped.back)
+  require 0 <= x < layout.across.card, 0 <= y < layout.down.card
+
+  claim card.pixels(layout, x, y) == cropped.pixels(layout, x, y)
+}
+
+spec fn has_card_size(layout: Layout, image: Image) -> Bool {
+  (image.width == layout.card_width() and image.height == layout.card_height())
+    or (image.width == layout.card_height() and image.height == layout.card_width())
+}
+
 // Whether what's stored is this card, pixel for pixel on both sides, as far as the job's bleed
 // goes.
 pub spec fn Card.is_stored_as(self, layout: Layout, artwork: Artwork) -> Bool {

@@ -261,6 +261,7 @@ export fn Composer.push_row(edit self, side: Side, row: [Pixel]) fails Refusal {
   if card.front.is_complete() and card.back.is_complete() {
     @ordered = proof_only(@ordered + card.pushed().times(card.copies))
     Incoming { front, back, copies } = @incoming.take() else panic("a row was just added to it")
+    proof whole_faces_are_the_card(@layout, front, back)
     @strip.add(Artwork { front: front.face, back: back.face }, copies)
   }
 }
@@ -408,4 +409,16 @@ spec fn is_turned_to_fit(layout: Layout, builder: Builder) -> Bool {
       :clockwise => is_upright and layout.is_sideways
       :counterclockwise => not is_upright and not layout.is_sideways
     }
+}
+
+// Once both faces have all of their rows, they show the card and its bleed as it was pushed.
+proof fn whole_faces_are_the_card(layout: Layout, front: Builder, back: Builder) {
+  require layout.across.bleed == layout.down.bleed
+  require is_turned_to_fit(layout, front), front.is_complete(), not front.is_mirrored
+  require is_turned_to_fit(layout, back), back.is_complete(), back.is_mirrored
+
+  claim Card { front: front.image(), back: back.image() }.is_stored_as(layout, Artwork {
+    front: front.face,
+    back: back.face,
+  })
 }

@@ -57,6 +57,13 @@ pub type Builder {
 }
   claim @rows.size == @rows_added and @rows_added <= @image().height
   claim (@face.across, @face.down) == face_spans(@shape, @bleed, @is_mirrored)
+  // No memory is taken for own bleed that's dropped, or that the image lacks.
+  claim @image().size_within(@bleed)
+    == if @shape.turn is :straight {
+      (@face.across.size, @face.down.size)
+    } else {
+      (@face.down.size, @face.across.size)
+    }
   // Every pixel that has arrived is in its place, unless it's dropped.
   claim every y in 0..@face.down.size {
     every x in 0..@face.across.size {

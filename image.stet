@@ -20,3 +20,27 @@ pub spec fn Image.cut_height(self) -> Int { @height - @own_bleed.top - @own_blee
 pub spec fn Image.nearest(self, x: Int, y: Int) -> Pixel? {
   @pixel(max(min(@own_bleed.left + x, @width - 1), 0), max(min(@own_bleed.top + y, @height - 1), 0))
 }
+
+// Whether this is what's left of `whole` once its own bleed has been cut off by hand.
+pub spec fn Image.is_cropped_from(self, whole: Image) -> Bool {
+  OwnBleed { left, top, right, bottom } = whole.own_bleed
+  @own_bleed == OwnBleed {}
+    and left >= 0
+    and top >= 0
+    and right >= 0
+    and bottom >= 0
+    and left + @width + right == whole.width
+    and top + @height + bottom == whole.height
+    and every y in 0..@height {
+      every x in 0..@width { @pixel(x, y) == whole.pixel(left + x, top + y) }
+    }
+}
+
+// The width and height of the part that's on the cut card, or no more than `bleed` outside it.
+pub spec fn Image.size_within(self, bleed: Int) -> (Int, Int) {
+  OwnBleed { left, top, right, bottom } = @own_bleed
+  (
+    min(left, bleed) + @cut_width() + min(right, bleed),
+    min(top, bleed) + @cut_height() + min(bottom, bleed),
+  )
+}
