@@ -21,6 +21,7 @@ using Pixel = std::uint32_t;
 using Settings = cardsheet_Settings;
 using Grid = cardsheet_Grid;
 using ImageSize = cardsheet_ImageSize;
+using OwnBleed = cardsheet_OwnBleed;
 using RowPlace = cardsheet_RowPlace;
 
 enum class Side : cardsheet_Side { front = cardsheet_Side_front, back = cardsheet_Side_back };
@@ -102,6 +103,14 @@ class Composer {
   void begin_card(std::int64_t copies, ImageSize front, ImageSize back) {
     cardsheet_NothingOrRefusal result;
     check(cardsheet_try_Composer_begin_card(&heap_, &handle_, copies, &front, &back, &result));
+    check(result);
+  }
+
+  void begin_card_with_bleed(std::int64_t copies, ImageSize front, OwnBleed front_bleed,
+                             ImageSize back, OwnBleed back_bleed) {
+    cardsheet_NothingOrRefusal result;
+    check(cardsheet_try_Composer_begin_card_with_bleed(&heap_, &handle_, copies, &front,
+                                                       &front_bleed, &back, &back_bleed, &result));
     check(result);
   }
 

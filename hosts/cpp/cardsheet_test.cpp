@@ -1,6 +1,7 @@
 // Tests the built library through cardsheet.hpp.
 #include "cardsheet.hpp"
 
+#include <algorithm>
 #include <cstdio>
 #include <cstdlib>
 #include <string>
@@ -57,6 +58,33 @@ static void rows_say_where_they_belong() {
   }
   EXPECT(fronts == Lines{"ABAB", "CDCD", "AB..", "CD..", "...."});
   EXPECT(backs == Lines{"....", "dc..", "ba..", "dcdc", "baba"});
+}
+
+// Each face has different lengths, so that none can be taken for another.
+static void own_bleed_is_left_top_right_and_bottom() {
+  Settings settings = settings_for({6, 6}, {2, 2});
+  settings.bleed = 2;
+  Composer composer(settings);
+  auto refused = thrown_by<Refused>([&] {
+    composer.begin_card_with_bleed(1, {4, 4}, {-1, 1, 3, 1}, {2, 2}, {});
+  });
+  EXPECT(refused && refused->reason == cardsheet_Refusal_wrong_face_size);
+
+  composer.begin_card_with_bleed(1, {6, 3}, {3, 0, 1, 1}, {6, 3}, {0, 1, 4, 0});
+  auto push = [&](Side side, const Lines &rows) {
+    for (const auto &row : rows) composer.push_row(side, std::vector<Pixel>(row.begin(), row.end()));
+  };
+  push(Side::front, {"ABCDEF", "GHIJKL", "MNOPQR"});
+  push(Side::back, {"abcdef", "ghijkl", "mnopqr"});
+
+  Lines fronts, backs;
+  std::vector<Pixel> front(6), back(6);
+  while (composer.next_rows(front, back)) {
+    fronts.emplace_back(front.begin(), front.end());
+    backs.emplace_back(back.begin(), back.end());
+  }
+  EXPECT(fronts == Lines{"BCDEFF", "BCDEFF", "BCDEFF", "HIJKLL", "NOPQRR", "NOPQRR"});
+  EXPECT(backs == Lines{"aaabcd", "aaabcd", "ggghij", "mmmnop", "mmmnop", "mmmnop"});
 }
 
 static void failures_become_exceptions() {
@@ -239,8 +267,69 @@ static void memory_does_not_grow_with_the_deck() {
   EXPECT(composer.next_rows(front, back).has_value() && composer.bytes_held() < 65536);
 }
 
+// Prints a 2x2 card that fills its sheet, from images with that much own bleed all around. Returns
+// the most bytes that the job held. The heap's limit, if it isn't 0, also holds within each call.
+static std::size_t peak_bytes(std::int64_t bleed, std::int64_t own, std::size_t limit = 0) {
+  const std::int64_t sheet = 2 + 2 * bleed, side = 2 + 2 * own;
+  Settings settings = settings_for({sheet, sheet}, {2, 2});
+  settings.bleed = bleed;
+
+  cardsheet_Heap heap{};
+  heap.limit = limit;
+  std::size_t peak = 0;
+  auto returns = [&](cardsheet_TryStatus status) {
+    EXPECT(status == cardsheet_RETURNED);
+    peak = std::max(peak, heap.size);
+  };
+  cardsheet_ComposerOrBadSettings made;
+  returns(cardsheet_try_Composer_new(&heap, &settings, &made));
+  cardsheet_Composer *job = &made.ok;
+
+  const ImageSize size{side, side};
+  const OwnBleed own_bleed{own, own, own, own};
+  cardsheet_NothingOrRefusal answer;
+  returns(cardsheet_try_Composer_begin_card_with_bleed(&heap, job, 1, &size, &own_bleed, &size,
+                                                       &own_bleed, &answer));
+
+  // No two pixels of the card are the same.
+  auto pixel = [&](cardsheet_Side face, std::int64_t x, std::int64_t y) -> Pixel {
+    return 2 * (y * side + x) + face;
+  };
+  std::vector<Pixel> row(side);
+  for (cardsheet_Side face : {cardsheet_Side_front, cardsheet_Side_back}) {
+    for (std::int64_t y = 0; y < side; y++) {
+      for (std::int64_t x = 0; x < side; x++) row[x] = pixel(face, x, y);
+      returns(cardsheet_try_Composer_push_row(&heap, job, face, {row.data(), row.size()}, &answer));
+    }
+  }
+
+  auto in_image = [&](std::int64_t at) { return std::clamp(at - bleed + own, {}, side - 1); };
+  std::vector<Pixel> front(sheet), back(sheet);
+  for (std::int64_t y = 0; y < sheet; y++) {
+    cardsheet_RowPlaceOrNoneOrRefusal rows;
+    returns(cardsheet_try_Composer_next_rows(&heap, job, {front.data(), front.size()},
+                                             {back.data(), back.size()}, &rows));
+    EXPECT(rows.kind == cardsheet_RowPlaceOrNoneOrRefusal_ok && rows.ok.is_some);
+    for (std::int64_t x = 0; x < sheet; x++) {
+      EXPECT(front[x] == pixel(cardsheet_Side_front, in_image(x), in_image(y)));
+      EXPECT(back[x] == pixel(cardsheet_Side_back, in_image(x), in_image(y)));
+    }
+  }
+  returns(cardsheet_try_drop_Composer(&heap, job));
+  return peak;
+}
+
+static void own_bleed_that_is_dropped_or_lacking_takes_no_memory() {
+  const std::size_t just_enough = peak_bytes(1, 1);
+  EXPECT(peak_bytes(1, 2000, just_enough) == just_enough);
+  EXPECT(peak_bytes(500, 1, just_enough) == just_enough);
+  EXPECT(peak_bytes(500, 0) == peak_bytes(0, 0));
+  EXPECT(peak_bytes(500, 500) > 2 * 1002 * 1002 * sizeof(Pixel));  // The heap does count faces.
+}
+
 int main() {
   rows_say_where_they_belong();
+  own_bleed_is_left_top_right_and_bottom();
   failures_become_exceptions();
   overlapping_rows_do_not_lose_the_job();
   a_bad_side_does_not_lose_the_job();
@@ -251,4 +340,5 @@ int main() {
   no_call_needs_more_than_a_strip(cardsheet_Rotation_upright);
   no_call_needs_more_than_a_strip(cardsheet_Rotation_sideways);
   memory_does_not_grow_with_the_deck();
+  own_bleed_that_is_dropped_or_lacking_takes_no_memory();
 }
