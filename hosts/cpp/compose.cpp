@@ -9,10 +9,12 @@
 #include <string>
 #include <string_view>
 #include <utility>
+#include <vector>
 
 #include "cardsheet.hpp"
 #include "files.hpp"
 #include "ppm.hpp"
+#include "templates.hpp"
 
 using namespace cardsheet;
 namespace fs = std::filesystem;
@@ -28,6 +30,9 @@ Lengths are in pixels. The defaults are for poker cards on A4, at 300 pixels an 
   bleed=24 gap=0 margin=48 mark-length=36 mark-thickness=2 mark-clearance=6
   flip=long-edge       or short-edge
   rotation=best-fit    or upright, or sideways
+
+An image is the size of the card, or that of a printer's template, with the card in its middle:
+  template=825x1125    width first, for an upright card. Give it once for each size that you use.
 )";
 
 static const Settings defaults{
@@ -52,7 +57,8 @@ static std::int64_t parse_number(const std::string &text) {
   return number;
 }
 
-static void apply_option(const std::string &option, Settings &settings) {
+static void apply_option(const std::string &option, Settings &settings,
+                         std::vector<ImageSize> &templates) {
   const std::map<std::string, std::int64_t *> lengths{
       {"sheet-width=", &settings.sheet_width},
       {"sheet-height=", &settings.sheet_height},
@@ -76,15 +82,17 @@ static void apply_option(const std::string &option, Settings &settings) {
   else if (option == "rotation=best-fit") settings.rotation = cardsheet_Rotation_best_fit;
   else if (option == "rotation=upright") settings.rotation = cardsheet_Rotation_upright;
   else if (option == "rotation=sideways") settings.rotation = cardsheet_Rotation_sideways;
+  else if (option.starts_with("template=")) templates.push_back(parse_template(option.substr(9)));
   else throw std::runtime_error("unknown option: " + option);
 }
 
 // A job that ends before it's finished removes the sheets that it wrote.
 class Job {
  public:
-  Job(const Settings &settings, const fs::path &folder)
-      : composer_(settings), folder_(folder / ""), height_(settings.sheet_height),
-        front_row_(settings.sheet_width), back_row_(settings.sheet_width) {
+  Job(const Settings &settings, const Templates &templates, const fs::path &folder)
+      : composer_(settings), templates_(templates), folder_(folder / ""),
+        height_(settings.sheet_height), front_row_(settings.sheet_width),
+        back_row_(settings.sheet_width) {
     // Sheets that were left by a longer job would be printed along with these.
     fs::create_directories(folder);
     if (!fs::is_empty(folder)) throw std::runtime_error(folder.string() + " isn't empty");
@@ -101,7 +109,11 @@ class Job {
 
   void add_card(std::int64_t copies, const fs::path &front_path, const fs::path &back_path) {
     ppm::Reader front(front_path), back(back_path);
-    composer_.begin_card(copies, {front.width, front.height}, {back.width, back.height});
+    if (copies < 0) throw Refused(cardsheet_Refusal_negative_copies);  // This comes before a size.
+    const ImageSize front_size{front.width, front.height}, back_size{back.width, back.height};
+    const OwnBleed front_bleed = templates_.own_bleed(front_path, front_size);
+    const OwnBleed back_bleed = templates_.own_bleed(back_path, back_size);
+    composer_.begin_card_with_bleed(copies, front_size, front_bleed, back_size, back_bleed);
     push_rows(Side::front, front);
     push_rows(Side::back, back);
     write_waiting_rows();
@@ -149,6 +161,7 @@ class Job {
   }
 
   Composer composer_;  // This comes first, since it checks the width that the rows are given.
+  Templates templates_;
   std::string folder_;  // This ends in a slash.
   std::string sheet_path_;
   std::int64_t height_;
@@ -198,11 +211,12 @@ static void add_line(Job &job, const std::string &line, const fs::path &folder) 
   job.add_card(parse_number(copies), folder / front, folder / back);
 }
 
-static void compose(const fs::path &deck_path, const fs::path &folder, const Settings &settings) {
+static void compose(const fs::path &deck_path, const fs::path &folder, const Settings &settings,
+                    const Templates &templates) {
   std::ifstream deck(deck_path);
   if (!deck) throw std::runtime_error(deck_path.string() + " can't be opened");
 
-  Job job(settings, folder);
+  Job job(settings, templates, folder);
   LineReader lines(deck);
   std::string line;
   for (std::int64_t number = 1; lines.read(line); number++) {
@@ -229,8 +243,10 @@ int main(int argc, char **argv) {
 
   try {
     Settings settings = defaults;
-    for (int i = 3; i < argc; i++) apply_option(argv[i], settings);
-    compose(argv[1], argv[2], settings);
+    std::vector<ImageSize> templates;
+    for (int i = 3; i < argc; i++) apply_option(argv[i], settings, templates);
+    compose(argv[1], argv[2], settings,
+            Templates({settings.card_width, settings.card_height}, templates));
   } catch (const std::exception &error) {
     std::cerr << "compose: " << error.what() << '\n';
     return 1;

@@ -16,18 +16,20 @@ card() { echo "$1 front-$1.ppm back-$1.ppm"; }
 
 # Prints the output and the exit code.
 compose() {
-  code=0
-  output=$("$dist/compose" "$1" out 2>&1) || code=$?
+  list=$1 code=0
+  shift
+  output=$("$dist/compose" "$list" out "$@" 2>&1) || code=$?
   echo "$output ($code)"
 }
 
 run() {
   printf '%b' "$1" > deck.txt
-  compose deck.txt
+  shift
+  compose deck.txt "$@"
 }
 
 gives_the_usual_sheets() {
-  same "$(run "$1")" '2 sheets (0)'
+  same "$(run "$@")" '2 sheets (0)'
   same "$(cksum out/*)" '2365101481 26099537 out/0001-back.ppm
 1622763174 26099537 out/0001-front.ppm
 2571625946 26099537 out/0002-back.ppm
@@ -89,3 +91,12 @@ for writes in 7018 7019 10500 10501 14034 14035; do
   same "${result#compose: *out/0002-*.ppm }" "can't be written (1)"
   same "$(ls -A out 2>&1)" ''
 done
+
+# A deck can mix templates. Own bleed that only repeats the edges gives the same sheets as none.
+enlarge() { "$dist/enlarge" $1 larger.ppm $2 $3 && mv larger.ppm $1; }
+enlarge front-2.ppm 36 36
+for image in front-[145].ppm back-[1245].ppm; do enlarge $image 37 38; done
+gives_the_usual_sheets "$sample" template=825x1125 template=822x1122
+same "$(run "$sample" template=825x1125)" \
+  'compose: line 2: front-2.ppm is 822x1122, which fits neither the card nor a template (1)'
+same "$(ls -A out 2>&1)" ''
