@@ -1,4 +1,5 @@
 // Turns a list of PPM card images into PPM print sheets. It holds only a row of each file.
+#include <algorithm>
 #include <charconv>
 #include <cstdio>
 #include <deque>
@@ -91,7 +92,7 @@ class Job {
  public:
   Job(const Settings &settings, const Templates &templates, const fs::path &folder)
       : composer_(settings), templates_(templates), folder_(folder / ""),
-        height_(settings.sheet_height), front_row_(settings.sheet_width),
+        height_(settings.sheet_height), bleed_(settings.bleed), front_row_(settings.sheet_width),
         back_row_(settings.sheet_width) {
     // Sheets that were left by a longer job would be printed along with these.
     fs::create_directories(folder);
@@ -110,10 +111,10 @@ class Job {
   void add_card(std::int64_t copies, const fs::path &front_path, const fs::path &back_path) {
     ppm::Reader front(front_path), back(back_path);
     if (copies < 0) throw Refused(cardsheet_Refusal_negative_copies);  // This comes before a size.
-    const ImageSize front_size{front.width, front.height}, back_size{back.width, back.height};
-    const OwnBleed front_bleed = templates_.own_bleed(front_path, front_size);
-    const OwnBleed back_bleed = templates_.own_bleed(back_path, back_size);
-    composer_.begin_card_with_bleed(copies, front_size, front_bleed, back_size, back_bleed);
+    const OwnBleed front_bleed = crop_to_bleed(front_path, front);
+    const OwnBleed back_bleed = crop_to_bleed(back_path, back);
+    composer_.begin_card_with_bleed(copies, {front.width, front.height}, front_bleed,
+                                    {back.width, back.height}, back_bleed);
     push_rows(Side::front, front);
     push_rows(Side::back, back);
     write_waiting_rows();
@@ -131,6 +132,15 @@ class Job {
   struct SheetStamps {
     files::Stamp front, back;
   };
+
+  // Returns the own bleed that's left. The library would drop the rest too, but it takes whole rows,
+  // and one row of a wide enough image is larger than a strip of cards.
+  OwnBleed crop_to_bleed(const fs::path &path, ppm::Reader &image) const {
+    const OwnBleed own = templates_.own_bleed(path, {image.width, image.height});
+    const std::int64_t left = std::min(own.left, bleed_), right = std::min(own.right, bleed_);
+    image.crop_sides(own.left - left, own.right - right);
+    return {.left = left, .top = own.top, .right = right, .bottom = own.bottom};
+  }
 
   void push_rows(Side side, ppm::Reader &image) {
     for (std::int64_t y = 0; y < image.height; y++) composer_.push_row(side, image.read_row());
@@ -164,7 +174,7 @@ class Job {
   Templates templates_;
   std::string folder_;  // This ends in a slash.
   std::string sheet_path_;
-  std::int64_t height_;
+  std::int64_t height_, bleed_;
   std::vector<Pixel> front_row_, back_row_;
   std::optional<ppm::Writer> front_, back_;
   std::deque<SheetStamps> sheets_;

@@ -208,6 +208,33 @@ image '1 2' yz > tall.ppm
 same "$(run '1 tall.ppm big.ppm' $small template=2x1 template=4x5 template=4x5)" '1 sheet (0)'
 has_sides 'yyzz yyzz yyzz / EFGH IJKL MNOP'
 
+# Own bleed that's dropped is still read, so a file has to end just where its header says.
+wide=ABCDEFGHIabcdefghi
+try_wide() {
+  image '9 2' "$1" > wide.ppm
+  run '1 wide.ppm wide.ppm' $small "$2"
+}
+same "$(try_wide $wide template=9x2)" '1 sheet (0)'
+has_sides 'CDEF CDEF cdef / CDEF CDEF cdef'
+same "$(try_wide $wide template=2x9)" '1 sheet (0)'
+has_sides 'FFff EEee DDdd / ddDD eeEE ffFF'
+for length in $(seq 17); do
+  same "$(try_wide $(echo $wide | cut -c -$length) template=9x2)" \
+    "compose: line 1: wide.ppm can't be read to its last row (1)"
+done
+same "$(try_wide ${wide}j template=9x2)" \
+  'compose: line 1: wide.ppm has more bytes than its header says (1)'
+
+# Even the widest image takes little memory. Its file is nearly all a hole, which takes no disk.
+printf 'P6\n268435456 1\n255\n' > widest.ppm
+start=$(wc -c < widest.ppm)
+printf AAABBBCCCDDD | dd of=widest.ppm bs=1 seek=$((start + 3 * (134217728 - 2))) 2> /dev/null
+printf ZZZ | dd of=widest.ppm bs=1 seek=$((start + 3 * (268435456 - 1))) 2> /dev/null
+same "$(export MOST_BYTES=65536 LD_PRELOAD=$failing_disk
+  run '1 widest.ppm widest.ppm' $small template=268435456x1)" '1 sheet (0)'
+has_sides 'ABCD ABCD ABCD / ABCD ABCD ABCD'
+rm widest.ppm
+
 # Every image that's up to 5x5 is tried against one template, as a front and as a back.
 misfit() { echo "compose: line 1: $1 is $2, which fits neither the card nor a template (1)"; }
 fitting_sizes() {

@@ -3,6 +3,7 @@
 //                     kills the program.
 //   GOOD_RENAMES      After this many renames there's no room for another.
 //   GOOD_ALLOCATIONS  After this many uses of `new` there's no memory for another.
+//   MOST_BYTES        There's no memory for a `new` of more bytes than this.
 //   STUCK_FILE        The file at this path can't be removed.
 #include <fcntl.h>
 #include <sys/syscall.h>
@@ -55,7 +56,8 @@ extern "C" int remove(const char *path) {
 
 void *operator new(std::size_t size) {
   static long allocations_left = allowance("GOOD_ALLOCATIONS");
-  void *memory = allocations_left-- > 0 ? std::malloc(size) : nullptr;
+  static const std::size_t most_bytes = allowance("MOST_BYTES");
+  void *memory = allocations_left-- > 0 && size <= most_bytes ? std::malloc(size) : nullptr;
   if (!memory) throw std::bad_alloc();
   return memory;
 }

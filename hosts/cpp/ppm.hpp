@@ -35,11 +35,20 @@ class Reader {
     starts_with_space_ = std::isspace(file_.peek());
   }
 
+  // Leaves that many pixels off each end of every row, so that they're never held.
+  void crop_sides(std::int64_t left, std::int64_t right) {
+    width -= left + right;
+    cropped_left_ += left;
+    cropped_right_ += right;
+  }
+
   // The row lasts until the next call.
   std::span<const std::uint32_t> read_row() {
     bytes_.resize(3 * width);
     row_.resize(width);
+    skip_pixels(cropped_left_);
     file_.read(reinterpret_cast<char *>(bytes_.data()), bytes_.size());
+    skip_pixels(cropped_right_);
     if (!file_) fail(path_, "can't be read to its last row");
     if (++rows_read_ == height) check_end();
     const unsigned char *rgb = bytes_.data();
@@ -61,6 +70,11 @@ class Reader {
     fail(path_, "has more bytes than its header says");
   }
 
+  // Unlike `read`, `ignore` doesn't count the end of the file as a failure.
+  void skip_pixels(std::int64_t count) {
+    if (count > 0 && file_.ignore(3 * count).gcount() != 3 * count) file_.setstate(std::ios::failbit);
+  }
+
   void skip_comment() {
     for (char byte; file_.get(byte);) {
       if (byte == '\r' || byte == '\n') return;
@@ -77,7 +91,7 @@ class Reader {
   Path path_;
   std::ifstream file_;
   bool starts_with_space_;
-  std::int64_t rows_read_ = 0;
+  std::int64_t rows_read_ = 0, cropped_left_ = 0, cropped_right_ = 0;
   std::vector<unsigned char> bytes_;
   std::vector<std::uint32_t> row_;
 };
