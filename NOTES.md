@@ -24,12 +24,6 @@
 ## Other rules
 - All cards of a job are cut to one size. They fill the front from left to right and top to bottom,
   in the order that they were pushed, with a card's copies together.
-- A face may have its own bleed, at the left, top, right and bottom of the image as it's pushed. What's
-  inside is the cut card, whose size decides whether the face is sideways. A square one is upright.
-- Own bleed turns with its face, and fills as much of the job's bleed as it reaches. Past that, the
-  image's nearest pixel is repeated. The grid and the marks don't move.
-- Every row of an image is pushed whole, but own bleed that's dropped or lacking takes no memory.
-- A wrong inner size, a negative own bleed, or an image with a side over 2^28 is a wrong face size.
 - Memory is taken as each card begins, so a job can run out of it partway through.
 - The grid is centered on the front. An odd pixel left over goes to the right or the bottom.
 - A card that's laid sideways has its top to the right, on the front. If as many fit either way, the
@@ -43,11 +37,11 @@
 - Both sides of every sheet have all of their marks, even around blanks, so a stack can be cut at once.
 - A card with 0 copies is accepted, and not printed.
 - A flush adds no sheet if none is begun. Cards that are pushed after it start a new sheet.
-- `compose` matches an image's size to the card either way round, then to a template, and then to a
-  template that's sideways. The card is centered, with an odd pixel at the stored image's right or bottom.
-- An image that matches none of those fails the job, even with 0 copies, and is named with its size. If
-  both faces are wrong, the front is named.
-- A template that's malformed, or narrower or shorter than the card, is refused before the folder is made.
+- An image that fits neither the card nor a template fails the job, even with 0 copies. If both faces
+  are the wrong size, the front is named. A file that can't be opened or isn't a PPM, on either face, is
+  reported first, and so is a negative number of copies.
+- A template that isn't two whole numbers from 1 to 2^28 joined by `x`, or is narrower or shorter than
+  the card, is refused before the folder is made.
 - A comment in a list runs to the end of its line, whatever it holds, even a byte order mark.
 - `compose` refuses an image with bytes left over, apart from a last line feed that can't have moved
   its pixels. Of several images in one file, it prints the first.

@@ -1,9 +1,9 @@
 # cardsheet
 
 A library for C++ programs that takes card artwork a row at a time, and streams out front and back
-print sheets. It turns the cards if more fit that way, extends their edges into a bleed, draws cut
-marks, and puts each back behind its front. It holds only one strip of cards, so 500 poker cards at
-300 pixels an inch became 3 GB of A4 sheets in 16 MB of memory, and about 8 seconds.
+print sheets. It turns the cards if more fit that way, prints their own bleed or extends their edges
+into one, draws cut marks, and puts each back behind its front. It holds only one strip of cards, so
+500 poker cards at 300 pixels an inch became 3 GB of A4 sheets in 16 MB of memory, and about 8 seconds.
 
 ## Try it
 You need Stet, make and a C++20 compiler.
@@ -89,14 +89,46 @@ int main() {
 - The generated dist/c/cardsheet.h describes every setting and call. hosts/cpp/compose.cpp is a whole
   caller.
 
+## Artwork that has its own bleed
+The job's bleed is how far printing goes past each cut. An image's own bleed fills as much of that as
+it reaches, and the rest of it is dropped. Where it falls short, the image's nearest pixel is repeated.
+It turns with its face, and the grid and the marks don't move.
+
+**With the command,** give the size of each printer's template, width first, for an upright card:
+
+    dist/compose deck.txt sheets template=825x1125 template=822x1122
+
+- **`compose` goes by an image's size alone,** and takes the card to be in its middle. It can't tell if
+  the artwork is off center, or was scaled to that size. An odd pixel of own bleed goes to the right or
+  the bottom of the image as it's stored.
+- An image of the card's size, either way round, has no own bleed. Otherwise, one of a template's size
+  is upright. Failing that, one of a template's size with its sides swapped is sideways, unless the card
+  is square. A list can mix them all, even within a card.
+- Any other image fails the job, which gives its path and its size.
+
+**From C++,** give each face's whole size, and then its own bleed at the left, top, right and bottom
+of the image as it's pushed. Here the front is on a template, and the back has no own bleed:
+
+```cpp
+composer.begin_card_with_bleed(1, {825, 1125}, {37, 37, 38, 38}, {750, 1050}, {});
+```
+
+- What's inside those lengths has to be the card's size, either way round, and decides whether the face
+  is sideways. A square one counts as upright. Any other size, a negative length, or an image with a side
+  over 2^28 is refused as `wrong_face_size`.
+- Push every row at its full width, even those that are dropped. Own bleed that's dropped or lacking
+  takes no memory.
+
 ## What's proved
 These hold for any settings, and for any calls in any order. `stet prove` checks them. `make` doesn't,
 which is why the header that it generates calls them "not proved".
 
 - **The grid is the one you asked for.** It has your sizes, bleed, gap, marks, paper, flip and
   rotation, for the whole job. It's centered, and has as many rows and columns as fit.
-- **Each card is your artwork,** pixel for pixel and the right way up, with its edges repeated across
-  the bleed. That's proved from the rows that you push to the rows that you collect.
+- **Each card is your artwork,** pixel for pixel and the right way up, just as if you'd cropped off its
+  own bleed first. That's proved from the rows that you push to the rows that you collect.
+- **The job's bleed shows your own bleed,** pixel for pixel on both sides, or the image's nearest pixel
+  where that falls short. None of your artwork is printed beyond it.
 - **Each front has its own back exactly behind it,** once the sheet is flipped as you chose.
 - **Each card comes out exactly as often as you ordered,** and in order. No row of a sheet is skipped
   or repeated. Canceling forgets the unfinished card, and nothing else.
@@ -105,7 +137,8 @@ which is why the header that it generates calls them "not proved".
 - **No mark is on a card or its bleed,** or within the clearance around them. If you ask for marks,
   every cut has one at both ends, on both sides of the sheet. Marks, cards and bleeds stay out of the
   margin.
-- **No more cards are held than fit across a sheet,** counting the one that's arriving.
+- **No more cards are held than fit across a sheet,** counting the one that's arriving. A face holds
+  only the pixels of its image that are on the card or within the job's bleed.
 - **Good settings, cards and rows are always accepted** in their turn. A call that's refused changes
   nothing, and gives a true reason.
 - **No call panics,** unless a job reaches 2^56 sheets.
@@ -115,21 +148,24 @@ which is why the header that it generates calls them "not proved".
 - Each is about one call, or about the state between calls. What's said above of a whole job is those
   put together, and no single claim states it.
 - They compare the code with a description of what's right, which could itself be wrong. That's in
-  card.stet, and in the spec functions of the other files. The tests below check the results by other
-  means.
+  card.stet and image.stet, and in the spec functions of the other files. The tests below check the
+  results by other means.
 
 ## What's only tested
 - The bytes of memory that a job holds, both between calls and within one.
 - Which reason is given for bad settings.
 - All of the C++: the class, the command and its PPM files. That includes reading every card from
-  your list, removing a failed job's sheets, and leaving your own files alone.
+  your list, finding the card in a template, skipping the columns that won't be printed, removing a
+  failed job's sheets, and leaving your own files alone.
 
 The tests also compare thousands of random jobs with a plain composer, pixel for pixel, including jobs
-whose calls come in any order. They flip the sheets, cut them along the marks, and check the pile
-against the order. test/hosts.sh tests the C++ side, with a deck of 500 full-size cards and one of
-300,000 tiny ones. It also kills the command, and fills its disk, at each write of a small job. It
-fails each of that job's renames and allocations, puts files in a running job's way, and races two
-jobs for one folder.
+with uneven own bleed, and jobs whose calls come in any order. They flip the sheets, cut them along the
+marks, and check the pile against the order.
+
+test/hosts.sh tests the C++ side, with a deck of 500 full-size cards, one of 300,000 tiny ones, and an
+image that's 2^28 pixels wide. It also kills the command, and fills its disk, at each write of a small
+job. It fails each of that job's renames and allocations, puts files in a running job's way, and races
+two jobs for one folder.
 
 ## What's checked as it runs
 - That a flip, a rotation or a side from C++ is one of its named values.
