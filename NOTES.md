@@ -1,13 +1,14 @@
 # Notes
 
 ## Open questions
-- **If the card is square, should an image of a template's size with its sides swapped be printed?**
-  It's sideways "unless the card is square", which could mean that it's then upright, or that it doesn't
-  fit. `compose` refuses it, since it may have been turned, and would be printed on its side. To print it
-  as it's stored, give its size as another template.
+- **What should a shift do if it would move a back's card or bleed into the margin, or off the sheet?**
+  The margin stays bare, and only a mark is said to lose a part. Cutting off a card or its bleed would
+  break rules 5 and 10 below, so that shift is refused as bad settings, even though it's within 2^28.
+  Every place of the grid counts, since the deck isn't known yet. Longer marks keep more room for a shift.
 
 ## Rules that must always hold
-1. Every front has its own back exactly behind it, when I flip the sheet the way I chose.
+1. Every front has its own back exactly behind it, when I flip the sheet the way I chose, apart from
+   the shift that I gave.
 2. I get each card exactly as often as I ordered it, however my list's lines end.
 3. No cut mark touches my artwork, or its extended edge.
 4. After a flush every sheet is whole, and the places left over are blank on both sides.
@@ -20,6 +21,9 @@
 9. `compose` never removes a file that it didn't write.
 10. Wherever my artwork reaches into the job's bleed, that's what is printed there, pixel for pixel, on
     both sides. None of it is printed beyond the job's bleed.
+11. Each back moves by exactly the shift that I gave, on every sheet.
+12. A shift never changes a front.
+13. With no shift, I get just the rows that I got before there were shifts, in the same order.
 
 ## Other rules
 - All cards of a job are cut to one size. They fill the front from left to right and top to bottom,
@@ -35,11 +39,17 @@
   cut that two cards share has one on each side.
 - A mark in a gap is cut short to keep clear of the next card, or left out if there's no room.
 - Both sides of every sheet have all of their marks, even around blanks, so a stack can be cut at once.
+  But a back's mark loses any part that a shift moves into the margin, or off the sheet.
+- A shift moves a back's cards, bleeds and marks, and leaves paper behind. Positive is to the right and
+  down on the back as it's stored, whatever the flip and rotation. The grid and the margin don't change.
+- A shift beyond 2^28 either way is refused with a reason of its own. That comes after every reason that
+  isn't about the shift, and before the one for a shift that has no room.
 - A card with 0 copies is accepted, and not printed.
 - A flush adds no sheet if none is begun. Cards that are pushed after it start a new sheet.
 - An image that fits neither the card nor a template fails the job, even with 0 copies. If both faces
   are the wrong size, the front is named. A file that can't be opened or isn't a PPM, on either face, is
   reported first, and so is a negative number of copies.
+- If the card is square, an image of a template's size with its sides swapped doesn't fit that template.
 - A template that isn't two whole numbers from 1 to 2^28 joined by `x`, or is narrower or shorter than
   the card, is refused before the folder is made.
 - A comment in a list runs to the end of its line, whatever it holds, even a byte order mark.
