@@ -5,6 +5,7 @@ pub const max_length = 1 << 28
 
 pub type Length = Int where 0 <= it <= max_length
 pub type Extent = Int where 1 <= it <= max_length
+pub type Shift = Int where -max_length <= it <= max_length
 
 // A centered line of `count` cards, each with a bleed at both ends, and a gap between two bleeds.
 pub type Axis {
@@ -65,6 +66,11 @@ pub fn Axis.card_start(self, index: Length) -> Int { @start + index * @pitch() +
 
 // Returns the position just past a card's bleed.
 pub fn Axis.bleed_end(self, index: Length) -> Int { @card_start(index) + @card + @bleed }
+
+// Whether every card and its bleed is still inside the margin, once they've moved that far along.
+pub fn Axis.has_room_for(self, shift: Shift, margin: Length) -> Bool {
+  @start + shift >= margin and @bleed_end(@count - 1) + shift <= @sheet - margin
+}
 
 // Returns how far a position is outside a card's artwork. That's 1 for the pixel just outside a
 // cut, 0 for the one just inside, and less toward the card's middle.

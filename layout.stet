@@ -1,6 +1,6 @@
 // Checks a job's settings, and works out the grid that all of its sheets share.
 
-import ./axis { Axis, Extent, Length }
+import ./axis { Axis, Extent, Length, Shift }
 
 // The library only copies pixels, so they can be RGBA, BGRA, CMYK or anything else that fits.
 pub type Pixel = u32
@@ -40,6 +40,10 @@ pub data Settings {
   paper: Pixel = 0,
   flip: Flip = :long_edge,
   rotation: Rotation = :best_fit,
+  // How far everything on a back is moved, to suit the printer. Positive is to the right and down,
+  // on the back's image as it's stored, whatever the flip and rotation.
+  back_shift_x: Int = 0,
+  back_shift_y: Int = 0,
 }
 
 pub type BadSettings =
@@ -51,6 +55,10 @@ pub type BadSettings =
   | bad_marks
   // There's no room inside the margin for even one card, with its bleed and its marks.
   | card_does_not_fit
+  // The back's shift is less than -2^28, or more than 2^28.
+  | bad_shift
+  // The back's shift would move a card or its bleed into the margin, or off the sheet.
+  | shift_does_not_fit
 
 // Marks whose lengths have been checked.
 pub data MarkStyle { length: Extent, thickness: Extent, clearance: Extent, color: Pixel }
@@ -59,12 +67,16 @@ pub data MarkStyle { length: Extent, thickness: Extent, clearance: Extent, color
 pub data Layout {
   across: Axis,
   down: Axis,
+  margin: Length,
   marks: MarkStyle?,
   paper: Pixel,
   // Whether the cards are turned a quarter clockwise.
   is_sideways: Bool,
   // Whether flipping the sheet swaps its left and right. Otherwise it swaps its top and bottom.
   flips_left_to_right: Bool,
+  // Unlike the rest, these are as seen from the back.
+  back_shift_x: Shift = 0,
+  back_shift_y: Shift = 0,
 }
 
 pub fn Layout.new(settings: Settings) -> Layout fails BadSettings {
@@ -83,7 +95,18 @@ pub fn Layout.new(settings: Settings) -> Layout fails BadSettings {
     :best_fit => if capacity(sideways) > capacity(upright) { sideways } else { upright }
   }
 
-  chosen else fail :card_does_not_fit
+  grid = chosen else fail :card_does_not_fit
+  x = Shift.of(settings.back_shift_x) else fail :bad_shift
+  y = Shift.of(settings.back_shift_y) else fail :bad_shift
+  if not has_room_for(grid, x, y) { fail :shift_does_not_fit }
+  Layout { ..grid, back_shift_x: x, back_shift_y: y }
+}
+
+// Whether the back can move that far, and lose no part of a card or its bleed.
+fn has_room_for(grid: Layout, x: Shift, y: Shift) -> Bool {
+  // As seen from the front, it moves the opposite way in the direction that's flipped.
+  (across, down) = if grid.flips_left_to_right { (-x, y) } else { (x, -y) }
+  grid.across.has_room_for(across, grid.margin) and grid.down.has_room_for(down, grid.margin)
 }
 
 fn capacity(layout: Layout?) -> Int {
@@ -113,6 +136,7 @@ fn arrange(settings: Settings, is_sideways: Bool) -> Layout? fails BadSettings {
   Layout {
     across: try Axis.fit(sheet_width, width, bleed, gap, border),
     down: try Axis.fit(sheet_height, height, bleed, gap, border),
+    margin,
     marks,
     paper: settings.paper,
     is_sideways,

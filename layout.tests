@@ -60,3 +60,41 @@ test "a length that's out of range is refused" {
   expect grid(Settings { ..poker, margin: bad }) fails :bad_spacing
   expect grid(Settings { ..poker, marks: Marks { ..hairlines, length: bad } }) fails :bad_marks
 }
+
+test "a shift that's out of range is refused, after every other reason" {
+  bad = each(Int.min_value(), -(1 << 28) - 1, (1 << 28) + 1, Int.max_value())
+  other = each(0, 1 << 28)
+  (back_shift_x, back_shift_y) = each((bad, other), (other, bad))
+  shifted = Settings { ..poker, back_shift_x, back_shift_y }
+  expect grid(shifted) fails :bad_shift
+  expect grid(Settings { ..shifted, card_width: 0 }) fails :bad_size
+  expect grid(Settings { ..shifted, bleed: -1 }) fails :bad_spacing
+  expect grid(Settings { ..shifted, marks: Marks { length: 1 } }) fails :bad_marks
+  expect grid(Settings { ..shifted, sheet_width: 1 }) fails :card_does_not_fit
+}
+
+test "a shift can take a bleed up to the margin, and no further" {
+  // Inside the margin, the front has 2 spare pixels at the left, 3 at the right, 4 at the top and 5
+  // at the bottom.
+  uneven = Settings { ..poker, sheet_width: 763, sheet_height: 1067, bleed: 1, margin: 3 }
+  (flip, left, right, up, down) = each((Flip.long_edge, 3, 2, 4, 5), (Flip.short_edge, 2, 3, 5, 4))
+  (x, y) = (each(-7..8), each(-7..8))
+  shifted = Settings { ..uneven, flip, back_shift_x: x, back_shift_y: y }
+  if -left <= x <= right and -up <= y <= down {
+    expect grid(shifted) == (1, 1, false)
+  } else {
+    expect grid(shifted) fails :shift_does_not_fit
+  }
+}
+
+test "the longest shifts are in range, but no sheet has room for them" {
+  far = each(-(1 << 28), 1 << 28)
+  expect grid(Settings { ..poker, back_shift_x: far }) fails :shift_does_not_fit
+  expect grid(Settings { ..poker, back_shift_y: far }) fails :shift_does_not_fit
+}
+
+test "the grid isn't changed to make room for a shift" {
+  expect grid(Settings { ..poker, back_shift_x: 115 }) == (3, 3, false)
+  expect grid(Settings { ..poker, back_shift_x: 116 }) fails :shift_does_not_fit
+  expect grid(Settings { ..poker, back_shift_x: 116, rotation: :sideways }) == (2, 4, true)
+}
