@@ -12,6 +12,7 @@ import ./face { Builder, Shape, Turn }
 import ./image { Image }
 import ./layout { BadSettings, Layout, Pixel, Settings }
 import ./sheet { Artwork, Cursor, Side }
+import ./shift
 import ./strip { Copies, Strip }
 
 pub data ImageSize { width: Int, height: Int }
@@ -24,6 +25,7 @@ pub data RowPlace {
   sheet: Int,
   front_y: Int,
   // This counts down if the sheet is flipped top to bottom. Otherwise it's the same as `front_y`.
+  // Then `back_shift_y` is added, and a row that's past one end of the sheet wraps to the other.
   back_y: Int,
 }
 
@@ -285,8 +287,8 @@ export fn Composer.flush(edit self) fails Refusal {
   @is_flushing = has_unfinished_sheet(@cursor, @strip)
 }
 
-// Fills in the next row of the front, and the row of the back that lies against it. Returns none,
-// and leaves them alone, if that takes more cards or a flush.
+// Fills in the next row of the front, and the row of the back that goes with it. Returns none, and
+// leaves them alone, if that takes more cards or a flush.
 export fn Composer.next_rows(edit self, edit front: [Pixel], edit back: [Pixel]) -> RowPlace?
     fails Refusal {
   claim never panics except [Cursor.next]  // That takes 2^56 sheets.
@@ -361,10 +363,11 @@ export fn Composer.next_rows(edit self, edit front: [Pixel], edit back: [Pixel])
     front,
     back,
   )
+  back_y = shift.move_row(@layout, sheet.row_behind(@layout, at.y), edit back)
   if at.ends_strip(@layout) { @strip.advance() }
   @cursor = at.next(@layout)
   @is_flushing = @is_flushing and has_unfinished_sheet(@cursor, @strip)
-  RowPlace { sheet: at.sheet, front_y: at.y, back_y: sheet.row_behind(@layout, at.y) }
+  RowPlace { sheet: at.sheet, front_y: at.y, back_y }
 }
 
 fn Composer.has_rows(self) -> Bool { @strip.is_full() or @is_flushing }
