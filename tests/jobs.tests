@@ -31,6 +31,16 @@ fn random_settings(edit rng: random.Rng) -> Settings {
   }
 }
 
+fn with_any_shift(edit rng: random.Rng, settings: Settings) -> Settings {
+  Settings { ..settings, back_shift_x: rng.below(11) - 5, back_shift_y: rng.below(11) - 5 }
+}
+
+// A sheet that has little room may be left with no shift.
+fn with_fitting_shift(edit rng: random.Rng, settings: Settings) -> Settings {
+  tries = List.filled_by(20, _ => with_any_shift(edit rng, settings))
+  tries.first_where(shifted => plain.compose(shifted, []) is not none) else settings
+}
+
 // Half of all faces have none. An edge can have less than the job's bleed, or as much, or more.
 fn random_own_bleed(edit rng: random.Rng) -> OwnBleed {
   if rng.below(2) == 0 { return OwnBleed {} }
@@ -99,9 +109,9 @@ fn collect(edit composer: Composer, settings: Settings, edit sheets: List<Pair>)
   while collect_row(edit composer, settings, edit sheets) {}
 }
 
-// Returns the deck's sheets, or none if no card fits.
+// Returns the deck's sheets, or none if no card fits, or the shift doesn't.
 fn compose(settings: Settings, deck: [Order]) -> List<Pair>? {
-  var composer = Composer(settings) catch :card_does_not_fit { return none }
+  var composer = Composer(settings) catch :card_does_not_fit | :shift_does_not_fit { return none }
   var sheets = List<Pair>()
   for order in deck {
     begin_order(edit composer, order)
@@ -122,6 +132,19 @@ test "the sheets are those of the plain composer" {
   expect compose(settings, deck) == plain.compose(settings, deck)
 }
 
+test "shifted sheets are those of the plain composer, and have the fronts of unshifted ones" {
+  var rng = random.new(each(0..2000))
+  unshifted = random_settings(edit rng)
+  settings = with_any_shift(edit rng, unshifted)
+  deck = random_deck(edit rng, settings)
+  sheets = compose(settings, deck)
+  expect sheets == plain.compose(settings, deck)
+  if sheets is some(shifted) {
+    before = compose(unshifted, deck) else panic("a card fits")
+    expect shifted.map(sheet => sheet.front) == before.map(sheet => sheet.front)
+  }
+}
+
 // Pushes that many of a card's rows, choosing a side at random for each.
 fn push_mixed(edit composer: Composer, order: Order, rows: Int, edit rng: random.Rng) {
   begin_order(edit composer, order)
@@ -139,7 +162,8 @@ fn push_mixed(edit composer: Composer, order: Order, rows: Int, edit rng: random
 
 test "mixed rows, canceled cards and a flush between decks give each deck's own sheets" {
   var rng = random.new(each(0..500))
-  settings = random_settings(edit rng)
+  var settings = random_settings(edit rng)
+  if each(false, true) { settings = with_fitting_shift(edit rng, settings) }
   var composer = Composer(settings) catch :card_does_not_fit { return }
   var sheets = List<Pair>(), expected = List<Pair>()
   for _ in 0..3 {
@@ -215,7 +239,8 @@ fn Careless.flush(edit self) {
 
 test "calls in any order, even partway through a strip, print just the cards that were accepted" {
   var rng = random.new(each(0..300))
-  settings = random_settings(edit rng)
+  var settings = random_settings(edit rng)
+  if each(false, true) { settings = with_fitting_shift(edit rng, settings) }
   composer = Composer(settings) catch :card_does_not_fit { return }
   var caller = Careless { settings, composer }
   for _ in 0..1500 {
@@ -251,6 +276,15 @@ fn cut_cards(image: Image, guide: Image) -> List<Image> {
 
 fn mirrored(image: Image) -> Image { image.map(row => row.reversed()) }
 
+// Returns a back as it comes out of the printer whose error the shift is meant to correct.
+fn misprinted(settings: Settings, back: Image) -> Image {
+  List.filled_by(settings.sheet_height, y => {
+    List.filled_by(settings.sheet_width, x => {
+      back.get(y + settings.back_shift_y)?.get(x + settings.back_shift_x) else paper
+    })
+  })
+}
+
 // This knows nothing of where the cards should be. It only follows the marks on the front.
 test "printing on both sides and cutting along the marks gives the deck, and then blanks" {
   var rng = random.new(each(0..300))
@@ -259,14 +293,16 @@ test "printing on both sides and cutting along the marks gives the deck, and the
   settings.sheet_height += 22
   settings.bleed = 1 + rng.below(2)
   settings.marks = Marks { ..settings.marks, length: 2, thickness: 1 }
+  if each(false, true) { settings = with_fitting_shift(edit rng, settings) }
   deck = random_deck(edit rng, settings)
 
   var pile = List<Pair>(), on_last_sheet = 0
   for sheet in compose(settings, deck) else panic("the sheet has room for a card") {
+    back = misprinted(settings, sheet.back)
     showing_through = if plain.turns_like_a_page(settings) {
-      mirrored(sheet.back)
+      mirrored(back)
     } else {
-      sheet.back.reversed()
+      back.reversed()
     }
 
     backs = cut_cards(showing_through, sheet.front)

@@ -22,6 +22,19 @@ fn Area.grown(self, n: Int) -> Area {
   Area { x: @x - n, y: @y - n, width: @width + 2 * n, height: @height + 2 * n }
 }
 
+fn Area.moved(self, settings: Settings) -> Area {
+  Area { ..self, x: @x + settings.back_shift_x, y: @y + settings.back_shift_y }
+}
+
+fn Area.holds(self, inner: Area) -> Bool {
+  @x <= inner.x <= @x + @width - inner.width and @y <= inner.y <= @y + @height - inner.height
+}
+
+fn inside_margin(settings: Settings) -> Area {
+  sheet = Area { x: 0, y: 0, width: settings.sheet_width, height: settings.sheet_height }
+  sheet.grown(-settings.margin)
+}
+
 fn fill(edit image: Image, area: Area, color: Pixel) {
   for y in area.y..area.y + area.height {
     for x in area.x..area.x + area.width { image[y][x] = color }
@@ -90,6 +103,19 @@ fn marked_sheet(settings: Settings, areas: [Area]) -> Image {
   })
 }
 
+// Draws each pixel of the marks on a clean sheet, wherever the shift takes it inside the margin.
+fn moved_marks(settings: Settings, marked: Image) -> Image {
+  var image = List.filled(settings.sheet_height, List.filled(settings.sheet_width, settings.paper))
+  for y, row in marked {
+    for x, color in row {
+      dot = Area { x, y, width: 1, height: 1 }.moved(settings)
+      if inside_margin(settings).holds(dot) { fill(edit image, dot, color) }
+    }
+  }
+
+  image
+}
+
 fn paste(edit image: Image, face: Image, area: Area) {
   for y in 0..area.height {
     for x in 0..area.width { image[area.y + y][area.x + x] = face[y][x] }
@@ -127,7 +153,7 @@ pub fn finished(settings: Settings, order: Order, bleed: Int) -> Pair {
   }
 }
 
-// Returns the deck's sheets, or none if no card fits.
+// Returns the deck's sheets, or none if no card fits, or the shift takes one past the margin.
 pub fn compose(settings: Settings, deck: [Order]) -> List<Pair>? {
   upright = places(settings, settings.card_width, settings.card_height)
   sideways = places(settings, settings.card_height, settings.card_width)
@@ -146,15 +172,19 @@ pub fn compose(settings: Settings, deck: [Order]) -> List<Pair>? {
     Area { ..area, y: settings.sheet_height - area.y - area.height }
   })
 
+  moved_backs = backs.map(area => area.grown(settings.bleed).moved(settings))
+  if not moved_backs.all(area => inside_margin(settings).holds(area)) { return none }
+
   front_turns = Int(is_sideways)
   back_turns = if is_page { -front_turns } else { 2 - front_turns }
   cards =
     deck.flat_map(order => List.filled(order.copies, finished(settings, order, settings.bleed)))
   cards.chunks(fronts.size).map(batch => {
-    var front = marked_sheet(settings, fronts), back = marked_sheet(settings, backs)
+    var front = marked_sheet(settings, fronts)
+    var back = moved_marks(settings, marked_sheet(settings, backs))
     for n, card in batch {
       paste(edit front, turned(card.front, front_turns), fronts[n].grown(settings.bleed))
-      paste(edit back, turned(card.back, back_turns), backs[n].grown(settings.bleed))
+      paste(edit back, turned(card.back, back_turns), moved_backs[n])
     }
 
     Pair { front, back }
