@@ -42,6 +42,10 @@ class BadSettings : public std::invalid_argument {
         return "a mark's length, thickness and clearance must be from 1 to 2^28 pixels";
       case cardsheet_BadSettings_card_does_not_fit:
         return "no card fits inside the margin, with its bleed and its marks";
+      case cardsheet_BadSettings_bad_shift:
+        return "the back's shift must be from -2^28 to 2^28 pixels";
+      case cardsheet_BadSettings_shift_does_not_fit:
+        return "the back's shift would move a card or its bleed into the margin, or off the sheet";
     }
     return "bad settings";
   }

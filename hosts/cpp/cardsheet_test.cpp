@@ -210,10 +210,12 @@ static void a_large_deck_takes_one_strip_of_memory(cardsheet_Rotation rotation) 
 }
 
 // `bytes_held` can't see a copy that's made and freed within one call, but a heap's limit does.
-static void no_call_needs_more_than_a_strip(cardsheet_Rotation rotation) {
+static void no_call_needs_more_than_a_strip(cardsheet_Rotation rotation, std::int64_t shift) {
   const ImageSize card{200, 300};
-  Settings settings = settings_for({600, 600}, card);
+  const std::int64_t sheet = 600 + 2 * std::abs(shift);
+  Settings settings = settings_for({sheet, sheet}, card);
   settings.rotation = rotation;
+  settings.back_shift_x = settings.back_shift_y = shift;
   const std::size_t strip_bytes = Composer(settings).grid().columns * 2 * 200 * 300 * sizeof(Pixel);
 
   cardsheet_Heap heap{};
@@ -226,7 +228,7 @@ static void no_call_needs_more_than_a_strip(cardsheet_Rotation rotation) {
     return status == cardsheet_RETURNED && answer.kind == cardsheet_NothingOrRefusal_ok;
   };
 
-  std::vector<Pixel> row(card.width), front(600), back(600);
+  std::vector<Pixel> row(card.width), front(sheet), back(sheet);
   for (int copies : {1, 1, 1, 1, 1, 0, 8, 1, 2, 1}) {
     EXPECT(is_accepted(
         cardsheet_try_Composer_begin_card(&heap, job, copies, &card, &card, &answer)));
@@ -337,8 +339,10 @@ int main() {
   running_out_of_memory_loses_only_the_job();
   a_large_deck_takes_one_strip_of_memory(cardsheet_Rotation_upright);
   a_large_deck_takes_one_strip_of_memory(cardsheet_Rotation_sideways);
-  no_call_needs_more_than_a_strip(cardsheet_Rotation_upright);
-  no_call_needs_more_than_a_strip(cardsheet_Rotation_sideways);
+  for (int shift : {0, 90, -90}) {
+    no_call_needs_more_than_a_strip(cardsheet_Rotation_upright, shift);
+    no_call_needs_more_than_a_strip(cardsheet_Rotation_sideways, shift);
+  }
   memory_does_not_grow_with_the_deck();
   own_bleed_that_is_dropped_or_lacking_takes_no_memory();
 }

@@ -31,6 +31,8 @@ Lengths are in pixels. The defaults are for poker cards on A4, at 300 pixels an 
   bleed=24 gap=0 margin=48 mark-length=36 mark-thickness=2 mark-clearance=6
   flip=long-edge       or short-edge
   rotation=best-fit    or upright, or sideways
+  back-shift-x=0       moves everything on each back to the right, or left if it's negative
+  back-shift-y=0       moves it down, or up if it's negative
 
 An image is the size of the card, or that of a printer's template, with the card in its middle:
   template=825x1125    width first, for an upright card. Give it once for each size that you use.
@@ -48,6 +50,8 @@ static const Settings defaults{
     .paper = 0xffffff,
     .flip = cardsheet_Flip_long_edge,
     .rotation = cardsheet_Rotation_best_fit,
+    .back_shift_x = 0,
+    .back_shift_y = 0,
 };
 
 static std::int64_t parse_number(const std::string &text) {
@@ -71,6 +75,8 @@ static void apply_option(const std::string &option, Settings &settings,
       {"mark-length=", &settings.marks.length},
       {"mark-thickness=", &settings.marks.thickness},
       {"mark-clearance=", &settings.marks.clearance},
+      {"back-shift-x=", &settings.back_shift_x},
+      {"back-shift-y=", &settings.back_shift_y},
   };
   for (const auto &[prefix, length] : lengths) {
     if (!option.starts_with(prefix)) continue;

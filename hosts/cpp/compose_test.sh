@@ -69,6 +69,25 @@ same "$(spaced gap=-1)" 'compose: the bleed, the gap and the margin must be from
 same "$(spaced mark-clearance=0)" \
   "compose: a mark's length, thickness and clearance must be from 1 to 2^28 pixels (1)"
 
+# A bad shift is refused before the folder is made, and other bad settings come first.
+is_bad_shift() {
+  why=$1
+  shift
+  same "$(run "$one" "$@")" "compose: $why (1)"
+  [ ! -e out ]
+}
+is_bad_shift 'bad number: 1.5' back-shift-x=1.5
+for far in back-shift-x=268435457 back-shift-y=-9223372036854775808; do
+  is_bad_shift "the back's shift must be from -2^28 to 2^28 pixels" $far
+  is_bad_shift 'the bleed, the gap and the margin must be from 0 to 2^28 pixels' $far bleed=-1
+done
+no_room="the back's shift would move a card or its bleed into the margin, or off the sheet"
+for far in back-shift-x=1 back-shift-y=-1 back-shift-y=2 back-shift-x=268435456; do
+  is_bad_shift "$no_room" $far
+done
+same "$(run '3 front.ppm back.ppm' back-shift-y=1)" '1 sheet (0)'
+same "$(letters out/0001-back.ppm)" '.... abab cdcd efef ..ab ..cd ..ef'
+
 # Red, green and blue keep their order.
 printf 'P6\n1 1\n255\n\nG\377' > color.ppm
 same "$(run '1 color.ppm color.ppm' sheet-width=1 sheet-height=1 card-width=1 card-height=1)" '1 sheet (0)'

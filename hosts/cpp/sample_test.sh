@@ -40,6 +40,33 @@ gives_the_usual_sheets() {
 sample="$(cat deck.txt)\n"
 gives_the_usual_sheets "$sample"
 
+# A shift of 0 changes nothing, under either flip.
+gives_the_usual_sheets "$sample" back-shift-x=0 back-shift-y=0
+same "$(run "$sample" flip=short-edge back-shift-x=0 back-shift-y=0)" '2 sheets (0)'
+same "$(cksum out/*)" '2700508259 26099537 out/0001-back.ppm
+1622763174 26099537 out/0001-front.ppm
+2557998695 26099537 out/0002-back.ppm
+1008586739 26099537 out/0002-front.ppm'
+rm -r out
+
+# Another moves only the backs. Their margins are white, so moving 12 pixels right and 9 up is the
+# same as moving all of the file's pixels toward its start, and adding white at its end.
+header=17 moved=$((3 * (9 * 2480 - 12)))
+for flip in flip=long-edge flip=short-edge; do
+  same "$(run "$sample" $flip)" '2 sheets (0)'
+  mv out unshifted
+  same "$(run "$sample" $flip back-shift-x=12 back-shift-y=-9)" '2 sheets (0)'
+  for sheet in 0001 0002; do
+    cmp unshifted/$sheet-front.ppm out/$sheet-front.ppm
+    {
+      head -c $header unshifted/$sheet-back.ppm
+      tail -c +$((header + moved + 1)) unshifted/$sheet-back.ppm
+      head -c $moved /dev/zero | LC_ALL=C tr '\000' '\377'
+    } | cmp - out/$sheet-back.ppm
+  done
+  rm -r out unshifted
+done
+
 # A line ends at LF, at CR LF or at CR alone.
 gives_the_usual_sheets "# cards\r$(card 1)\r$(card 2)\r$(card 3)\r$(card 4)\r$(card 5)\r"
 gives_the_usual_sheets "$(card 1)\n$(card 2)\n# more\r$(card 3)\r\n$(card 4)\r\n$(card 5)"
