@@ -6,6 +6,7 @@ import ./image { Image }
 import ./layout { Layout, Pixel }
 import ./marks
 import ./sheet { Artwork, Side }
+import ./shift
 
 pub spec data Card { front: Image, back: Image }
 
@@ -82,8 +83,8 @@ spec fn in_place(layout: Layout, cards: [Card], column: Int, x: Int, y: Int) -> 
   cards[column].pixels(layout, x, y)
 }
 
-// Whether two rows are row `y` of a sheet's front, and the one against it, when `cards` are next in
-// line for that strip. This settles every pixel of both.
+// Whether two rows are row `y` of a sheet's front, and the back's that goes with it, when `cards`
+// are next in line for that strip. This settles every pixel of both. Only a mark can be cut off.
 pub spec fn are_printed(
   layout: Layout,
   cards: [Card],
@@ -95,8 +96,7 @@ pub spec fn are_printed(
   Layout { across, down, .. } = layout
   is_in_strip = down.is_within(strip, y, down.bleed)
   every x in 0..across.sheet {
-    both =
-      (front.get(x), back.get(if layout.flips_left_to_right { across.sheet - 1 - x } else { x }))
+    both = (front.get(x), back.get(layout.x_behind(x)))
     if is_in_strip and any column in 0..across.count { across.is_within(column, x, across.bleed) } {
       every column in 0..across.count {
         if across.is_within(column, x, across.bleed) {
@@ -110,8 +110,17 @@ pub spec fn are_printed(
         }
       }
     } else {
-      both.0 == marks.pixel_at(layout, x, y) and both.1 == both.0
+      both.0 == marks.pixel_at(layout, x, y)
+        and if layout.is_printable(layout.x_behind(x), layout.y_behind(y)) { both.1 == both.0 }
     }
+  } and is_bare_at_the_edges(layout, layout.y_behind(y), back)
+}
+
+// Whether a back's row is paper in the margin, and wherever the shift has brought nothing.
+spec fn is_bare_at_the_edges(layout: Layout, y: Int, back: [Pixel]) -> Bool {
+  every x in 0..layout.across.sheet {
+    (layout.is_printable(x, y) and 0 <= x - layout.back_shift_x < layout.across.sheet)
+      or back.get(x) == layout.paper
   }
 }
 
@@ -123,13 +132,15 @@ pub proof fn stored_cards_are_printed(
   strip: Length,
   y: Length,
   front: [Pixel],
+  unshifted: [Pixel],
   back: [Pixel],
 ) {
   require strip < layout.down.count, sheet.all_fit(layout, stored)
   require front.size == layout.across.sheet, back.size == layout.across.sheet
   require stored.size == min(cards.size, layout.across.count)
   require every column in 0..stored.size { cards[column].is_stored_as(layout, stored[column]) }
-  require sheet.shows_both_sides(layout, stored, strip, y, front, back)
+  require sheet.shows_both_sides(layout, stored, strip, y, front, unshifted)
+  require layout.keeps_backs_whole(), shift.is_moved(layout, unshifted, layout.y_behind(y), back)
 
   claim are_printed(layout, cards, strip, y, front, back)
 
@@ -137,9 +148,7 @@ pub proof fn stored_cards_are_printed(
   prove every x in 0..across.sheet {
     every column in stored.size..across.count {
       if down.is_within(strip, y, down.bleed) and across.is_within(column, x, across.bleed) {
-        front[x] == layout.paper
-          and back[if layout.flips_left_to_right { across.sheet - 1 - x } else { x }]
-            == layout.paper
+        front[x] == layout.paper and back.get(layout.x_behind(x)) == layout.paper
       }
     }
   } by {
@@ -149,12 +158,11 @@ pub proof fn stored_cards_are_printed(
   prove every x in 0..across.sheet {
     every column in 0..stored.size {
       if down.is_within(strip, y, down.bleed) and across.is_within(column, x, across.bleed) {
-        (front.get(x), back.get(if layout.flips_left_to_right { across.sheet - 1 - x } else { x }))
-          == cards[column].pixels(
-            layout,
-            x - across.first_pixel(column),
-            y - down.first_pixel(strip),
-          )
+        (front.get(x), back.get(layout.x_behind(x))) == cards[column].pixels(
+          layout,
+          x - across.first_pixel(column),
+          y - down.first_pixel(strip),
+        )
       }
     }
   }

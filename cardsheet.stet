@@ -70,6 +70,7 @@ pub type Composer {
   // No card can join a strip once its rows have begun to come out.
   claim @cursor.is_at_top_of_strip(@layout) or @has_rows_waiting()
   claim @cursor.is_valid(@layout) and @layout.across.bleed == @layout.down.bleed
+  claim @layout.keeps_backs_whole()
   claim @strip.columns == @layout.across.count and sheet.all_fit(@layout, @strip.cards)
   claim if @incoming is some(card) {
     is_turned_to_fit(@layout, card.front) and is_turned_to_fit(@layout, card.back)
@@ -298,14 +299,18 @@ export fn Composer.next_rows(edit self, edit front: [Pixel], edit back: [Pixel])
     identical(self, old self) and front == old front and back == old back
   }
 
-  // Each front has its own back behind it, and a place with no card is blank on both sides.
+  // Each front has its own back behind it, and a place with no card is blank on both sides. Then
+  // the back moves by exactly the shift.
   claim if succeeds and result is some(place) {
-    sheet.shows_both_sides(@layout, old @strip.cards, old @cursor.strip, place.front_y, front, back)
-      and if @layout.flips_left_to_right {
-        place.back_y == place.front_y
-      } else {
-        place.front_y + place.back_y == @layout.down.sheet - 1
-      }
+    (cards, y) = (old @strip.cards, place.front_y)
+    any unshifted: List<Pixel> {
+      shift.is_moved(@layout, unshifted, @layout.y_behind(y), back)
+        and sheet.shows_both_sides(@layout, cards, old @cursor.strip, y, front, unshifted)
+    }
+  }
+
+  claim if succeeds and result is some(place) {
+    place.back_y == @layout.y_behind(place.front_y).floor_mod(@layout.down.sheet)
   }
 
   // Those cards are the next ones in the order, just as they were pushed, and the row crosses no
@@ -354,6 +359,8 @@ export fn Composer.next_rows(edit self, edit front: [Pixel], edit back: [Pixel])
 
   at = @cursor
   sheet.paint_rows(@layout, @strip.cards, at.strip, at.y, edit front, edit back)
+  spec unshifted = back
+  back_y = shift.move_row(@layout, sheet.row_behind(@layout, at.y), edit back)
   proof stored_cards_are_printed(
     @layout,
     @ordered[@printed()..],
@@ -361,9 +368,9 @@ export fn Composer.next_rows(edit self, edit front: [Pixel], edit back: [Pixel])
     at.strip,
     at.y,
     front,
+    unshifted,
     back,
   )
-  back_y = shift.move_row(@layout, sheet.row_behind(@layout, at.y), edit back)
   if at.ends_strip(@layout) { @strip.advance() }
   @cursor = at.next(@layout)
   @is_flushing = @is_flushing and has_unfinished_sheet(@cursor, @strip)

@@ -85,7 +85,7 @@ pub fn Layout.new(settings: Settings) -> Layout fails BadSettings {
   }
 
   claim succeeds == settings.are_good()
-  claim if succeeds { result.follows(settings) }
+  claim if succeeds { result.follows(settings) and result.keeps_backs_whole() }
 
   upright = arrange(settings, is_sideways: false)
   sideways = arrange(settings, is_sideways: true)
@@ -164,8 +164,33 @@ fn MarkStyle.reach(self, bleed: Length) -> Size { max(@clearance + @length, @ove
 // above, so that one slip can't change both.
 
 // Whether a job can be made with these settings.
-pub spec fn Settings.are_good(self) -> Bool {
-  @are_in_range() and @places(@call_for_sideways()) > 0
+pub spec fn Settings.are_good(self) -> Bool { @give_a_grid() and @have_a_good_shift() }
+
+spec fn Settings.give_a_grid(self) -> Bool { @are_in_range() and @places(@call_for_sideways()) > 0 }
+
+spec fn Settings.have_a_good_shift(self) -> Bool {
+  (width, height) = if @call_for_sideways() {
+    (@card_height, @card_width)
+  } else {
+    (@card_width, @card_height)
+  }
+
+  are_from(-(1 << 28), [@back_shift_x, @back_shift_y])
+    and @leave_room(@sheet_width, width, @back_shift_x, is_flipped: @turn_like_a_page())
+    and @leave_room(@sheet_height, height, @back_shift_y, is_flipped: not @turn_like_a_page())
+}
+
+// The front's odd spare pixel is at the far end, so the back's is at the near one if it's flipped.
+spec fn Settings.leave_room(self, sheet: Int, card: Int, shift: Int, is_flipped: Bool) -> Bool {
+  spare = sheet - 2 * @margin - @most_along(sheet, card) * (card + 2 * @bleed + @gap) + @gap
+  before = (spare + Int(is_flipped)) / 2
+  0 <= before + shift <= spare
+}
+
+pub proof fn no_shift_needs_no_room(settings: Settings) {
+  require settings.back_shift_x == 0, settings.back_shift_y == 0
+
+  claim settings.are_good() == settings.give_a_grid()
 }
 
 spec fn Settings.are_in_range(self) -> Bool {
@@ -220,9 +245,38 @@ pub spec fn Layout.card_height(self) -> Int {
   if @is_sideways { @across.card } else { @down.card }
 }
 
+// Where on the back the shift puts what lies against a column of the front. It can be off the
+// sheet.
+pub spec fn Layout.x_behind(self, x: Int) -> Int {
+  @back_shift_x + if @flips_left_to_right { @across.sheet - 1 - x } else { x }
+}
+
+// The same, for a row.
+pub spec fn Layout.y_behind(self, y: Int) -> Int {
+  @back_shift_y + if @flips_left_to_right { y } else { @down.sheet - 1 - y }
+}
+
+// Whether a position is on the sheet, and not in its margin.
+pub spec fn Layout.is_printable(self, x: Int, y: Int) -> Bool {
+  @margin <= x < @across.sheet - @margin and @margin <= y < @down.sheet - @margin
+}
+
+// Whether the grid's first and last pixels can be printed on the back, and so all those between.
+pub spec fn Layout.keeps_backs_whole(self) -> Bool {
+  @is_printable(@x_behind(@across.start), @y_behind(@down.start))
+    and @is_printable(@x_behind(last_pixel(@across)), @y_behind(last_pixel(@down)))
+}
+
+spec fn last_pixel(line: Axis) -> Int {
+  line.first_pixel(line.count - 1) + line.card + line.bleed - 1
+}
+
 // Whether this is the grid that the settings ask for. It leaves no field free.
 pub spec fn Layout.follows(self, settings: Settings) -> Bool {
-  @is_sideways == settings.call_for_sideways() and @is_arranged_for(settings)
+  @is_sideways == settings.call_for_sideways()
+    and @is_arranged_for(settings)
+    and @back_shift_x == settings.back_shift_x
+    and @back_shift_y == settings.back_shift_y
 }
 
 spec fn Layout.is_arranged_for(self, settings: Settings) -> Bool {
@@ -230,6 +284,7 @@ spec fn Layout.is_arranged_for(self, settings: Settings) -> Bool {
     and @card_height() == settings.card_height
     and is_line_for(@across, settings, settings.sheet_width)
     and is_line_for(@down, settings, settings.sheet_height)
+    and @margin == settings.margin
     and is_style_for(@marks, settings.marks)
     and @paper == settings.paper
     and @flips_left_to_right == settings.turn_like_a_page()

@@ -8,6 +8,10 @@ import ./layout { Layout, Pixel }
 // So each row of the back still comes out once, and none has to be held for later.
 pub fn move_row(layout: Layout, y: Length, edit row: [Pixel]) -> Int {
   require row.size == layout.across.sheet
+  proved require layout.keeps_backs_whole()
+
+  claim result == (y + layout.back_shift_y).floor_mod(layout.down.sheet)
+  claim is_moved(layout, old row, y + layout.back_shift_y, row)
 
   Layout { down, margin, paper, .. } = layout
   moved_y = y + layout.back_shift_y
@@ -22,4 +26,17 @@ pub fn move_row(layout: Layout, y: Length, edit row: [Pixel]) -> Int {
   }
 
   moved_y.floor_mod(down.sheet)
+}
+
+// Whether `row` is what's left of `unshifted`, once it has moved across and landed on row `y`.
+pub spec fn is_moved(layout: Layout, unshifted: [Pixel], y: Int, row: [Pixel]) -> Bool {
+  unshifted.size == row.size and every x in 0..row.size {
+    from = x - layout.back_shift_x
+    row[x]
+      == if layout.is_printable(x, y) and 0 <= from < row.size {
+        unshifted[from]
+      } else {
+        layout.paper
+      }
+  }
 }
