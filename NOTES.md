@@ -40,10 +40,8 @@
 - A mark in a gap is cut short to keep clear of the next card, or left out if there's no room.
 - Both sides of every sheet have all of their marks, even around blanks, so a stack can be cut at once.
   But a back's mark loses any part that a shift moves into the margin, or off the sheet.
-- A shift moves a back's cards, bleeds and marks, and leaves paper behind. Positive is to the right and
-  down on the back as it's stored, whatever the flip and rotation. The grid and the margin don't change.
-- A shift beyond 2^28 either way is refused with a reason of its own. That comes after every reason that
-  isn't about the shift, and before the one for a shift that has no room.
+- Every other reason for bad settings comes before a shift that's out of range, and that comes before
+  one that has no room. The grid is never changed to make room for a shift.
 - A card with 0 copies is accepted, and not printed.
 - A flush adds no sheet if none is begun. Cards that are pushed after it start a new sheet.
 - An image that fits neither the card nor a template fails the job, even with 0 copies. If both faces

@@ -45,7 +45,7 @@ as RGBA or CMYK.
 
 int main() {
   using namespace cardsheet;
-  Settings settings{};  // Long-edge flip, the best rotation, and no margin or gap.
+  Settings settings{};  // Long-edge flip, the best rotation, and no margin, gap or shift.
   settings.sheet_width = 8;
   settings.sheet_height = 8;
   settings.card_width = 2;
@@ -79,9 +79,10 @@ int main() {
     c++ -std=c++20 -Ihosts/cpp -Idist/c example.cpp dist/libcardsheet.a -pthread -o dist/example
 
 - **Put each back row at `back_y`.** If the sheet is flipped top to bottom, as a portrait one is on
-  its short edge, the back comes out from the bottom up.
+  its short edge, the back comes out from the bottom up. With a shift up or down, its rows start
+  partway along the sheet, and wrap around to the other end.
 - A face can be pushed with its width and height swapped, and is turned to fit.
-- A bad length in the settings, or a card that doesn't fit, throws `BadSettings`.
+- A bad length in the settings, or a card or a shift that doesn't fit, throws `BadSettings`.
 - A call that's out of turn, or has a wrong size, throws `Refused`, and the job can carry on.
 - A flip, a rotation or a side that's none of its named values throws `std::invalid_argument`, and so
   do front and back rows that overlap. That doesn't lose the job either.
@@ -119,6 +120,24 @@ composer.begin_card_with_bleed(1, {825, 1125}, {37, 37, 38, 38}, {750, 1050}, {}
 - Push every row at its full width, even those that are dropped. Own bleed that's dropped or lacking
   takes no memory.
 
+## Shifting the backs to suit your printer
+If your printer always puts the second side a little off, give the correction in pixels. It moves the
+cards, bleeds and marks of every back, and leaves the fronts alone. **Positive is to the right and down,
+on the back's image as it's stored,** whatever the flip and rotation.
+
+Hold a printed back the way its file looks. If it came out 12 pixels too far left and 9 too low, move it
+right and up:
+
+    dist/compose deck.txt sheets back-shift-x=12 back-shift-y=-9
+
+From C++, set `settings.back_shift_x` and `settings.back_shift_y`. In `Settings settings{}`, both are 0.
+
+- The margin stays where it is, and bare. A mark that's moved into it, or off the sheet, loses that part.
+- **A shift that would move a card or its bleed there is refused,** as `shift_does_not_fit`, even if only
+  a blank would be in that place. With marks, there's always room for their length and clearance. The
+  command's defaults have room for 94 pixels across and 110 down, either way.
+- A shift below -2^28 or above 2^28 is refused as `bad_shift`.
+
 ## What's proved
 These hold for any settings, and for any calls in any order. `stet prove` checks them. `make` doesn't,
 which is why the header that it generates calls them "not proved".
@@ -129,14 +148,17 @@ which is why the header that it generates calls them "not proved".
   own bleed first. That's proved from the rows that you push to the rows that you collect.
 - **The job's bleed shows your own bleed,** pixel for pixel on both sides, or the image's nearest pixel
   where that falls short. None of your artwork is printed beyond it.
-- **Each front has its own back exactly behind it,** once the sheet is flipped as you chose.
+- **Each front has its own back exactly behind it,** once the sheet is flipped as you chose, apart from
+  your shift.
+- **Each back moves by exactly your shift,** and loses no part of a card or its bleed. The grid and the
+  fronts are the same as with no shift. A shift is refused only if it's out of range or has no room.
 - **Each card comes out exactly as often as you ordered,** and in order. No row of a sheet is skipped
   or repeated. Canceling forgets the unfinished card, and nothing else.
 - **Only a flush lets out blanks,** which are bare paper on both sides. After one, rows keep coming
   until every copy is on a whole sheet, and then they stop.
 - **No mark is on a card or its bleed,** or within the clearance around them. If you ask for marks,
-  every cut has one at both ends, on both sides of the sheet. Marks, cards and bleeds stay out of the
-  margin.
+  every cut has one at both ends, on both sides of the sheet, apart from what a shift moves into the
+  margin or off the sheet. Marks, cards and bleeds stay out of the margin.
 - **No more cards are held than fit across a sheet,** counting the one that's arriving. A face holds
   only the pixels of its image that are on the card or within the job's bleed.
 - **Good settings, cards and rows are always accepted** in their turn. A call that's refused changes
@@ -154,13 +176,14 @@ which is why the header that it generates calls them "not proved".
 ## What's only tested
 - The bytes of memory that a job holds, both between calls and within one.
 - Which reason is given for bad settings.
+- That a job with no shift gives the very files that it gave before there were shifts.
 - All of the C++: the class, the command and its PPM files. That includes reading every card from
   your list, finding the card in a template, skipping the columns that won't be printed, removing a
   failed job's sheets, and leaving your own files alone.
 
 The tests also compare thousands of random jobs with a plain composer, pixel for pixel, including jobs
-with uneven own bleed, and jobs whose calls come in any order. They flip the sheets, cut them along the
-marks, and check the pile against the order.
+with uneven own bleed or a shift, and jobs whose calls come in any order. They flip the sheets, cut them
+along the marks, and check the pile against the order.
 
 test/hosts.sh tests the C++ side, with a deck of 500 full-size cards, one of 300,000 tiny ones, and an
 image that's 2^28 pixels wide. It also kills the command, and fills its disk, at each write of a small
