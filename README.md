@@ -139,8 +139,9 @@ From C++, set `settings.back_shift_x` and `settings.back_shift_y`. In `Settings 
 - A shift below -2^28 or above 2^28 is refused as `bad_shift`.
 
 ## What's proved
-These hold for any settings, and for any calls in any order. `stet prove` checks them. `make` doesn't,
-which is why the header that it generates calls them "not proved".
+These hold for the Stet library, with any settings, and any calls in any order. The C++ class and
+`compose` are only tested. `stet prove` checks the proofs. `make` doesn't, which is why the header that
+it generates calls them "not proved".
 
 - **The grid is the one you asked for.** It has your sizes, bleed, gap, marks, paper, flip and
   rotation, for the whole job. It's centered, and has as many rows and columns as fit.
@@ -153,29 +154,29 @@ which is why the header that it generates calls them "not proved".
 - **Each back moves by exactly your shift,** and loses no part of a card or its bleed. The grid and the
   fronts are the same as with no shift. A shift is refused only if it's out of range or has no room.
 - **Each card comes out exactly as often as you ordered,** and in order. No row of a sheet is skipped
-  or repeated. Canceling forgets the unfinished card, and nothing else.
-- **Only a flush lets out blanks,** which are bare paper on both sides. After one, rows keep coming
-  until every copy is on a whole sheet, and then they stop.
-- **No mark is on a card or its bleed,** or within the clearance around them. If you ask for marks,
-  every cut has one at both ends, on both sides of the sheet, apart from what a shift moves into the
-  margin or off the sheet. Marks, cards and bleeds stay out of the margin.
+  or repeated. `cancel_card` forgets the unfinished card, and nothing else.
+- **A place is left blank only when you flush,** and is then bare paper on both sides. After a flush,
+  rows keep coming until every copy is on a whole sheet, and then they stop.
+- **No mark is on a card or its bleed,** or within the clearance around them. Nothing is printed
+  in the margin.
+- **If you ask for marks, every cut across the grid has one at each end,** on both sides of the sheet.
+  A back's mark loses only what a shift moves into the margin or off the sheet.
 - **No more cards are held than fit across a sheet,** counting the one that's arriving. A face holds
   only the pixels of its image that are on the card or within the job's bleed.
 - **Good settings, cards and rows are always accepted** in their turn. A call that's refused changes
-  nothing, and gives a true reason.
-- **No call panics,** unless a job reaches 2^56 sheets.
+  nothing. It gives a true reason, though for bad settings that's only tested.
+- **No call stops on an internal error** (a panic), unless a job reaches 2^56 sheets.
 
 ## Where the proofs stop
-- They're about the Stet library, and end where C++ calls it. They assume that memory doesn't run out.
-- Each is about one call, or about the state between calls. What's said above of a whole job is those
-  put together, and no single claim states it.
+- They assume that memory doesn't run out.
+- Each proof is about one call, or about the state between calls. What's said above of a whole job is
+  those put together, and no single claim states it.
 - They compare the code with a description of what's right, which could itself be wrong. That's in
   card.stet and image.stet, and in the spec functions of the other files. The tests below check the
   results by other means.
 
 ## What's only tested
 - The bytes of memory that a job holds, both between calls and within one.
-- Which reason is given for bad settings.
 - That a job with no shift gives the very files that it gave before there were shifts.
 - All of the C++: the class, the command and its PPM files. That includes reading every card from
   your list, finding the card in a template, skipping the columns that won't be printed, removing a
