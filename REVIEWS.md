@@ -65,3 +65,57 @@ I found three bugs. All are in the C++, and each takes an unusual input. I found
   400 cards with uneven own bleed each took under 2 seconds, and no memory built up.
 - Two gaps that the owner has already accepted are as described. A killed job leaves its files, and a
   card that's joined onto a comment with no line ending is skipped.
+
+## 2027-01-08, at a178d6d
+I looked where the last review didn't, and found one more bug. It's in `compose`, and takes a very
+unusual way of running it. I found none in the Stet library. The code is the same, so the three above
+are still open.
+
+### The bug
+1. **With its standard streams closed, `compose` can damage the last sheet, and exit with code 0.**
+   - Input: the sample deck's images, a list of `9 front-1.ppm back-1.ppm`, and this command:
+
+         stdbuf -oL dist/compose deck/nine.txt out <&- >&-
+
+   - Right: the same four files as with the streams open, or a failure that leaves none. NOTES.md says
+     that every sheet is whole, and that I get each card as often as I ordered it.
+   - Seen: out/0002-front.ppm begins `2 sheets\n508\n255\n`, in place of `P6\n2480 3508\n255\n`, so it's
+     no longer an image. One copy is damaged too, but not two or eight. The files were right without
+     `stdbuf`, or with standard input open.
+
+### For the owner to decide
+- **`sample_deck` replaces my files, with no warning.** I ran it on a folder that had my own deck.txt
+  and front-1.ppm, and lost both. README.md calls my list deck.txt too. Only `compose` promises to leave
+  my files alone. Should `sample_deck` do so as well?
+- **A sheet's back sorts before its front,** so `sheets/*.ppm` gives the printer the back first. The
+  shift is meant for the side that's printed second, and README.md doesn't warn of the order. Sheet
+  10000 also sorts between 1000 and 1001.
+- **A list that's a link takes its images from the link's folder,** and not from the real list's. With
+  images of the same names in both, I got those beside the link, and exit code 0. A list that's given as
+  /dev/stdin looks for them in /dev, and fails.
+- **A job doesn't follow its folder.** I renamed the folder partway through. The job failed, and left
+  nine sheets and two .part files there. When the folder was a link that I pointed elsewhere between two
+  sheets, I got `2 sheets`, with one in each folder.
+- **Whether an image with a last line feed is accepted depends on its first color.** A card of #212121
+  was printed, while #202020 and #0a0a0a gave `has more bytes than its header says`. NOTES.md allows
+  this, but the message won't tell me why only my darkest cards fail.
+- **Emptying a .part file while its job runs gives a broken sheet,** and the job still says `1 sheet`.
+  NOTES.md says only that such a file is still the job's.
+- **Faces that come through named pipes can hang the job.** It does if one program writes all of the
+  front and then the back. It works if the two are written at once.
+
+### What I tried, and found right
+- 33,000 random jobs through the C++ class, against a model of my own. They had 32-bit pixels, uneven own
+  bleed, mixed rows, canceled cards, flushes partway through a strip, and rows that lay against
+  unreadable memory. About 15,000 were accepted and matched pixel for pixel, with 288,000 refused calls
+  among their good ones. The rest were rightly refused. In 3,000 of the jobs, the calls moved from
+  thread to thread. Another 500 were clean under valgrind.
+- The reason for bad settings, which isn't proved: 200,000 mixes of extreme values all got the right answer.
+- 366 runs of `compose`, each with EIO or EINTR at one system call, such as a read, an open, a seek or a
+  close. Each gave the right sheets, or failed and left none. So did running out of file descriptors,
+  and a failure after 10,001 sheets.
+- README.md's example as it's written, under the address, undefined-behavior and thread sanitizers, and
+  linked statically. A job that runs out of memory leaves another one unharmed.
+- Sixteen cards at 1200 pixels an inch took 1 to 5 seconds from C++, and held one strip. Only tiny cards
+  held much more: 1x1 ones whose own bleed grew through the deck took 1.3 MB, where a strip is 0.3 MB.
+  That hardly rose from 2,000 cards to 200,000, and cards of 17x17 or more didn't show it.
