@@ -5,6 +5,7 @@
 //   GOOD_ALLOCATIONS  After this many uses of `new` there's no memory for another.
 //   MOST_BYTES        There's no memory for a `new` of more bytes than this.
 //   STUCK_FILE        The file at this path can't be removed.
+//   QUIET_RENAMES     After this many renames, the next waits for the shell command in MEANWHILE.
 #include <fcntl.h>
 #include <sys/syscall.h>
 #include <sys/uio.h>
@@ -33,6 +34,11 @@ static int fail_with(int error) {
   return -1;
 }
 
+static void run_meanwhile() {
+  unsetenv("LD_PRELOAD");
+  if (std::system(std::getenv("MEANWHILE")) != 0) std::abort();
+}
+
 extern "C" ssize_t writev(int file, const iovec *parts, int count) {
   static long writes_left = allowance("GOOD_WRITES");
   if (file <= STDERR_FILENO || writes_left-- > 0) return syscall(SYS_writev, file, parts, count);
@@ -47,6 +53,8 @@ extern "C" ssize_t write(int file, const void *bytes, size_t size) {
 
 extern "C" int rename(const char *from, const char *to) {
   static long renames_left = allowance("GOOD_RENAMES");
+  static long quiet_left = allowance("QUIET_RENAMES");
+  if (quiet_left-- == 0) run_meanwhile();
   return renames_left-- > 0 ? renameat(AT_FDCWD, from, AT_FDCWD, to) : fail_with(ENOSPC);
 }
 
