@@ -6,7 +6,10 @@
 //   MOST_BYTES        There's no memory for a `new` of more bytes than this.
 //   STUCK_FILE        The file at this path can't be removed.
 //   QUIET_RENAMES     After this many renames, the next waits for the shell command in MEANWHILE.
+//   QUIET_READS       The same for reads. Any command in AFTERWARD is run as soon as that read is done.
+//   CLOCK             If this is "stopped", an open file's times are always 0.
 #include <fcntl.h>
+#include <sys/stat.h>
 #include <sys/syscall.h>
 #include <sys/uio.h>
 #include <unistd.h>
@@ -34,9 +37,25 @@ static int fail_with(int error) {
   return -1;
 }
 
-static void run_meanwhile() {
+static void run_command_in(const char *name) {
   unsetenv("LD_PRELOAD");
-  if (std::system(std::getenv("MEANWHILE")) != 0) std::abort();
+  const char *command = std::getenv(name);
+  if (command && std::system(command) != 0) std::abort();
+}
+
+extern "C" ssize_t read(int file, void *bytes, size_t size) {
+  static long quiet_left = allowance("QUIET_READS");
+  const bool is_disturbed = quiet_left-- == 0;
+  if (is_disturbed) run_command_in("MEANWHILE");
+  const ssize_t count = syscall(SYS_read, file, bytes, size);
+  if (is_disturbed) run_command_in("AFTERWARD");
+  return count;
+}
+
+extern "C" int fstat(int file, struct stat *status) {
+  const int result = fstatat(file, "", status, AT_EMPTY_PATH);
+  if (is_set_to("CLOCK", "stopped")) status->st_mtim = status->st_ctim = {};
+  return result;
 }
 
 extern "C" ssize_t writev(int file, const iovec *parts, int count) {
@@ -54,7 +73,7 @@ extern "C" ssize_t write(int file, const void *bytes, size_t size) {
 extern "C" int rename(const char *from, const char *to) {
   static long renames_left = allowance("GOOD_RENAMES");
   static long quiet_left = allowance("QUIET_RENAMES");
-  if (quiet_left-- == 0) run_meanwhile();
+  if (quiet_left-- == 0) run_command_in("MEANWHILE");
   return renames_left-- > 0 ? renameat(AT_FDCWD, from, AT_FDCWD, to) : fail_with(ENOSPC);
 }
 

@@ -15,8 +15,8 @@ run() {
   rm -rf out
   cp -p first.txt deck.txt
   code=0
-  output=$(env "$@" LD_PRELOAD="$dist/failing_disk.so" "$dist/compose" deck.txt out $options 2>&1) ||
-    code=$?
+  output=$(timeout 60 env "$@" LD_PRELOAD="$dist/failing_disk.so" \
+    "$dist/compose" deck.txt out $options 2>&1) || code=$?
   result="$output ($code)"
 }
 
@@ -79,3 +79,64 @@ mkfifo slow-deck
 same "$("$dist/compose" slow-deck out $options)" '63 sheets'
 wait $!
 diff -rq usual out
+
+# The rest use a small job, whose list has such long comments that it takes several reads.
+options="$bare sheet-width=1 sheet-height=1 card-width=1 card-height=1"
+for card in A B C; do
+  printf 'P6\n1 1\n255\n%s' $card$card$card > $card.ppm
+  printf '1 %s.ppm %s.ppm\n#%09000d\n' $card $card 0
+done | sed '$d' > first.txt
+usually_gives 3
+
+# Runs a command just before each of the job's reads in turn, and checks each result.
+at_every_read() {
+  check=$1 command=$2
+  shift 2
+  for reads in $(seq 0 100); do
+    rm -f reached
+    run QUIET_READS=$reads MEANWHILE=": > reached && $command" "$@"
+    [ -e reached ] || break
+    $check
+  done
+  [ ! -e reached ]
+  [ $reads -ge 9 ]  # Each face takes a read, and the list takes three.
+  is_usual
+}
+
+# Whatever the change is, and whenever it comes, the job prints the list that it began with or says
+# that it changed. These move, change, add, remove and garble lines, and make the list look like UTF-16.
+for edit in '1{h;d;};$G' '1s/A/B/' '$s/^1/2/' '$p' '$d' d '1s/^/ /' 's/^1/x/' 's/\.ppm/.png/' \
+  "1s/^1 /$(printf '\377\376')/"; do
+  LC_ALL=C sed "$edit" first.txt > second.txt
+  at_every_read is_usual_or_refused "$save_with_old_time"
+
+  # Once the folder is made, that holds even if the list's times show nothing, and it's put back at once.
+  at_every_read is_usual_or_refused "[ ! -d out ] || $save" CLOCK=stopped \
+    AFTERWARD='cat first.txt > deck.txt'
+done
+
+# A changed line isn't obeyed. This one would never finish.
+mkfifo Z.ppm
+sed s/C/Z/ first.txt > second.txt
+at_every_read is_usual_or_refused "$save"
+
+# A list that's replaced or removed is still printed. Once the folder is made, so is one whose text stays.
+for how in "$rename_over" 'rm deck.txt'; do
+  at_every_read is_usual "$how"
+done
+for how in 'touch deck.txt' 'chmod 600 deck.txt' 'cat first.txt > deck.txt' \
+  "mv deck.txt backup.txt && $save"; do
+  at_every_read is_usual "[ ! -d out ] || { $how; }"
+done
+
+# A list of 64 MB takes no more memory than one of a few lines, give or take 1 MB.
+peak_kilobytes() {
+  run QUIET_RENAMES=5 MEANWHILE='grep VmHWM /proc/$PPID/status > peak'
+  is_usual >&2
+  tr -cd 0-9 < peak
+}
+short=$(peak_kilobytes)
+{ yes "#$(printf %062d 0)" | head -n 1000000; cat first.txt; } > second.txt
+mv second.txt first.txt
+long=$(peak_kilobytes)
+[ $long -le $((short + 1024)) ]
