@@ -9,7 +9,8 @@
 ## Rules that must always hold
 1. Every front has its own back exactly behind it, when I flip the sheet the way I chose, apart from
    the shift that I gave.
-2. I get each card exactly as often as I ordered it, however my list's lines end.
+2. I get each card exactly as often as I ordered it, however my list's lines end. If `compose` succeeds,
+   I get whole sheets with exactly the cards that my list had when the job began.
 3. No cut mark touches my artwork, or its extended edge.
 4. After a flush every sheet is whole, and the places left over are blank on both sides.
 5. A card that I cut out is my artwork, pixel for pixel, just as if I'd cropped it myself, and a cut
@@ -50,6 +51,9 @@
 - If the card is square, an image of a template's size with its sides swapped doesn't fit that template.
 - A template that isn't two whole numbers from 1 to 2^28 joined by `x`, or is narrower or shorter than
   the card, is refused before the folder is made.
+- A job begins by reading its list through, if that's an ordinary file, before it makes the folder. Just
+  during that reading, touching the list, moving it or changing its permissions counts as a change.
+- If a job fails and finds that its list has changed, it reports the change, whatever else went wrong.
 - A comment in a list runs to the end of its line, whatever it holds, even a byte order mark.
 - `compose` refuses an image with bytes left over, apart from a last line feed that can't have moved
   its pixels. Of several images in one file, it prints the first.

@@ -19,6 +19,9 @@ That writes both sides of two sheets, as PPM files. Run `dist/compose` alone to 
 - UTF-8 byte order marks are ignored at the start of any line, so lists can be joined if each ends
   its last line. A list that begins with UTF-16's mark is refused. Nothing else about its encoding is
   checked.
+- If the list is an ordinary file, a job prints it as it stood when the job began, or else fails with
+  `DECK changed during the job`. It goes by a 64-bit digest of the text, so a longer list takes no more
+  memory. Renaming a new list over the old one doesn't disturb the job. A pipe is read as it comes.
 - An image is an 8-bit binary PPM file. A comment in its header ends at its first CR or LF, and has to
   come before the 255. One after the 255 gets the image refused, and so do spare bytes, such as the LF
   of a header that ends in CR LF. NOTES.md says which trailing bytes are allowed.

@@ -9,11 +9,11 @@
 #include <sstream>
 #include <string>
 #include <string_view>
-#include <utility>
 #include <vector>
 
 #include "cardsheet.hpp"
 #include "files.hpp"
+#include "list.hpp"
 #include "ppm.hpp"
 #include "templates.hpp"
 
@@ -187,29 +187,6 @@ class Job {
   bool is_finished_ = false;
 };
 
-// Reads lines that end at LF, at CR LF or at CR alone. It never reads past a line's first ending
-// byte, since a pipe may have no more to give yet.
-class LineReader {
- public:
-  explicit LineReader(std::istream &text) : text_(text) {}
-
-  // Returns false at the end of the text, or if it can't be read.
-  bool read(std::string &line) {
-    line.clear();
-    for (char byte; text_.get(byte);) {
-      const char previous = std::exchange(last_byte_, byte);
-      if (previous == '\r' && byte == '\n') continue;
-      if (byte == '\r' || byte == '\n') return true;
-      line += byte;
-    }
-    return !line.empty() && !text_.bad();
-  }
-
- private:
-  std::istream &text_;
-  char last_byte_ = 0;
-};
-
 // A line has several if lists were joined, and one of them held nothing but its mark.
 static std::string without_byte_order_marks(std::string_view line) {
   const std::string_view mark = "\xEF\xBB\xBF";
@@ -227,15 +204,9 @@ static void add_line(Job &job, const std::string &line, const fs::path &folder) 
   job.add_card(parse_number(copies), folder / front, folder / back);
 }
 
-static void compose(const fs::path &deck_path, const fs::path &folder, const Settings &settings,
-                    const Templates &templates) {
-  std::ifstream deck(deck_path);
-  if (!deck) throw std::runtime_error(deck_path.string() + " can't be opened");
-
-  Job job(settings, templates, folder);
-  LineReader lines(deck);
+static void add_lines(Job &job, list::Reader &deck, const fs::path &deck_path) {
   std::string line;
-  for (std::int64_t number = 1; lines.read(line); number++) {
+  for (std::int64_t number = 1; deck.read_line(line); number++) {
     if (number == 1 && (line.starts_with("\xFF\xFE") || line.starts_with("\xFE\xFF"))) {
       throw std::runtime_error(deck_path.string() + " isn't UTF-8 text");
     }
@@ -245,7 +216,18 @@ static void compose(const fs::path &deck_path, const fs::path &folder, const Set
       throw std::runtime_error("line " + std::to_string(number) + ": " + error.what());
     }
   }
-  if (deck.bad()) throw std::runtime_error(deck_path.string() + " can't be read");
+}
+
+static void compose(const fs::path &deck_path, const fs::path &folder, const Settings &settings,
+                    const Templates &templates) {
+  list::Reader deck(deck_path);
+  Job job(settings, templates, folder);
+  try {
+    add_lines(job, deck, deck_path);
+  } catch (...) {
+    deck.check_unchanged();  // A change may be what made the line bad.
+    throw;
+  }
 
   const std::int64_t sheets = job.finish();
   std::cout << sheets << (sheets == 1 ? " sheet\n" : " sheets\n");

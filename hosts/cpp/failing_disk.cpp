@@ -7,7 +7,7 @@
 //   STUCK_FILE        The file at this path can't be removed.
 //   QUIET_RENAMES     After this many renames, the next waits for the shell command in MEANWHILE.
 //   QUIET_READS       The same for reads. Any command in AFTERWARD is run as soon as that read is done.
-//   CLOCK             If this is "stopped", an open file's times are always 0.
+//   CLOCK             If this is "stopped", a file's times are always 0.
 #include <fcntl.h>
 #include <sys/stat.h>
 #include <sys/syscall.h>
@@ -52,10 +52,18 @@ extern "C" ssize_t read(int file, void *bytes, size_t size) {
   return count;
 }
 
-extern "C" int fstat(int file, struct stat *status) {
-  const int result = fstatat(file, "", status, AT_EMPTY_PATH);
+static int status_at(int file, const char *path, struct stat *status, int flags) {
+  const int result = fstatat(file, path, status, flags);
   if (is_set_to("CLOCK", "stopped")) status->st_mtim = status->st_ctim = {};
   return result;
+}
+
+extern "C" int fstat(int file, struct stat *status) {
+  return status_at(file, "", status, AT_EMPTY_PATH);
+}
+
+extern "C" int lstat(const char *path, struct stat *status) {
+  return status_at(AT_FDCWD, path, status, AT_SYMLINK_NOFOLLOW);
 }
 
 extern "C" ssize_t writev(int file, const iovec *parts, int count) {

@@ -1,4 +1,4 @@
-// Tells the files that this program wrote from others that have taken their names.
+// Tells whether a file has changed, or another has taken its name, and writes files that replace none.
 #pragma once
 
 #include <fcntl.h>
@@ -33,6 +33,18 @@ inline Stamp stamp_of(const struct stat &file) {
   return Stamp{file.st_ino, file.st_size, written.tv_sec, written.tv_nsec};
 }
 
+// Compares two statuses of one open file. Its stamp can be put back after a write, but the time of its
+// last change can't. That time also moves if it gains or loses a name, as when another is renamed over it.
+inline bool may_have_been_written(const struct stat &before, const struct stat &after) {
+#ifdef __APPLE__
+  const timespec then = before.st_ctimespec, now = after.st_ctimespec;
+#else
+  const timespec then = before.st_ctim, now = after.st_ctim;
+#endif
+  const bool has_changed = then.tv_sec != now.tv_sec || then.tv_nsec != now.tv_nsec;
+  return stamp_of(before) != stamp_of(after) || (has_changed && before.st_nlink == after.st_nlink);
+}
+
 // A symbolic link has a stamp of its own.
 inline std::optional<Stamp> stamp_at(const char *path) {
   struct stat file;
@@ -45,19 +57,32 @@ inline void remove_if_unchanged(const char *path, const Stamp &stamp) {
   if (stamp_at(path) == stamp) std::remove(path);
 }
 
+// Holds what `open` returned, and closes it.
+struct Descriptor {
+  const int number;
+
+  explicit Descriptor(int opened) : number(opened) {}
+
+  ~Descriptor() {
+    if (number >= 0) close(number);
+  }
+
+  Descriptor(const Descriptor &) = delete;
+};
+
 // A new file, which never replaces another. So that it won't be used too soon, its name ends in .part
 // until it's kept. One that's never kept is removed, unless the program is killed.
 class Draft {
  public:
-  explicit Draft(const std::string &path) : final_path_(path), path_(path + ".part") {
-    descriptor_ = open(path_.c_str(), O_WRONLY | O_CREAT | O_EXCL, 0666);
-    if (descriptor_ < 0 && errno == EEXIST) throw in_the_way(path_);
-    if (descriptor_ < 0) throw std::runtime_error(final_path_ + " can't be created");
+  explicit Draft(const std::string &path)
+      : final_path_(path), path_(path + ".part"),
+        file_(open(path_.c_str(), O_WRONLY | O_CREAT | O_EXCL, 0666)) {
+    if (file_.number < 0 && errno == EEXIST) throw in_the_way(path_);
+    if (file_.number < 0) throw std::runtime_error(final_path_ + " can't be created");
   }
 
   ~Draft() {
     if (const auto own = stamp(); own && !is_kept_) remove_if_unchanged(path(), *own);
-    close(descriptor_);
   }
 
   Draft(const Draft &) = delete;
@@ -68,7 +93,7 @@ class Draft {
   // This is of the file that was created, whatever is now at its path.
   std::optional<Stamp> stamp() const {
     struct stat file;
-    if (fstat(descriptor_, &file) != 0) return std::nullopt;
+    if (fstat(file_.number, &file) != 0) return std::nullopt;
     return stamp_of(file);
   }
 
@@ -85,7 +110,7 @@ class Draft {
   }
 
   std::string final_path_, path_;
-  int descriptor_;
+  Descriptor file_;
   bool is_kept_ = false;
 };
 
