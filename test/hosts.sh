@@ -3,10 +3,16 @@
 set -e
 
 make --always-make --jobs=4 all dist/enlarge dist/failing_disk.so
-dist/cardsheet_test
-sh hosts/cpp/compose_test.sh "$PWD/dist/compose" "$PWD/dist/failing_disk.so"
-sh hosts/cpp/sample_test.sh "$PWD/dist"
-sh hosts/cpp/list_test.sh "$PWD/dist"
+
+# These run side by side, and each is waited for even if another fails.
+started= failed=0
+start() { "$@" & started="$started $!"; }
+start dist/cardsheet_test
+start sh hosts/cpp/compose_test.sh "$PWD/dist/compose" "$PWD/dist/failing_disk.so"
+start sh hosts/cpp/sample_test.sh "$PWD/dist"
+start sh hosts/cpp/list_test.sh "$PWD/dist"
+for job in $started; do wait $job || failed=1; done
+[ $failed = 0 ]
 
 # The demo in README.md.
 demo=$(mktemp -d)
