@@ -1,4 +1,4 @@
-# Tests the compose command on the sample deck, at full size. The argument is the full path of dist/.
+# Tests sample_deck, and compose on its deck, at full size. The argument is the full path of dist/.
 set -e
 
 dist=$1
@@ -6,10 +6,44 @@ work=$(mktemp -d)
 trap 'rm -r "$work"' EXIT
 cd "$work"
 "$dist/sample_deck" .
-touch front-1.ppm.part
-"$dist/sample_deck" .  # It can be run again, even if it was killed.
 
 same() { [ "$1" = "$2" ] || { printf 'got:      %s\nexpected: %s\n' "$1" "$2"; exit 1; }; }
+
+# Draws the deck in a folder, and prints the output and the exit code.
+draw() {
+  code=0
+  output=$("$dist/sample_deck" "$1" 2>&1) || code=$?
+  echo "$output ($code)"
+}
+
+holds_the_deck() {
+  same "$(cd $1 && cksum $(ls -A))" '1768970427 2362516 back-1.ppm
+578287427 2362516 back-2.ppm
+1735858738 2362516 back-3.ppm
+3596597961 2362516 back-4.ppm
+3788233887 2362516 back-5.ppm
+3929593271 125 deck.txt
+3947559567 2362516 front-1.ppm
+1484979863 2362516 front-2.ppm
+2623969034 2362516 front-3.ppm
+1899214778 2362516 front-4.ppm
+3165413864 2362516 front-5.ppm'
+}
+
+# Its folder has to be new or empty, so a second run is refused.
+holds_the_deck .
+same "$(draw .)" "sample_deck: . isn't empty (1)"
+holds_the_deck .
+same "$(draw new/deck)" ' (0)'
+holds_the_deck new/deck
+for names in 'deck.txt front-1.ppm' back-5.ppm.part notes.txt .hidden; do
+  mkdir mine
+  for name in $names; do echo mine > mine/$name; done
+  same "$(draw mine)" "sample_deck: mine isn't empty (1)"
+  same "$(echo $(ls -A mine))" "$names"
+  for name in $names; do same "$(cat mine/$name)" mine; done
+  rm -r mine
+done
 
 # Prints the sample deck's line of that number.
 card() { echo "$1 front-$1.ppm back-$1.ppm"; }
