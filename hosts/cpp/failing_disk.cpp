@@ -6,6 +6,7 @@
 //   MOST_BYTES        There's no memory for a `new` of more bytes than this.
 //   STUCK_FILE        The file at this path can't be removed.
 //   QUIET_RENAMES     After this many renames, the next waits for the shell command in MEANWHILE.
+//   QUIET_WRITES      The same for writes.
 //   QUIET_READS       The same for reads. Any command in AFTERWARD is run as soon as that read is done.
 //   CLOCK             If this is "stopped", a file's times are always 0.
 #include <fcntl.h>
@@ -68,6 +69,8 @@ extern "C" int lstat(const char *path, struct stat *status) {
 
 extern "C" ssize_t writev(int file, const iovec *parts, int count) {
   static long writes_left = allowance("GOOD_WRITES");
+  static long quiet_left = allowance("QUIET_WRITES");
+  if (quiet_left-- == 0) run_command_in("MEANWHILE");
   if (file <= STDERR_FILENO || writes_left-- > 0) return syscall(SYS_writev, file, parts, count);
   if (is_set_to("FAULT", "kill")) std::raise(SIGKILL);
   return fail_with(ENOSPC);

@@ -45,6 +45,17 @@ for names in 'deck.txt front-1.ppm' back-5.ppm.part notes.txt .hidden; do
   rm -r mine
 done
 
+# A file of mine that takes any of its names while it runs is still mine afterward. It arrives as the
+# first image is being written.
+for name in $(ls new/deck | sed 'p;s/$/.part/'); do
+  result=$(export QUIET_WRITES=0 MEANWHILE="echo mine > my-file && mv my-file mine/$name"
+    export LD_PRELOAD="$dist/failing_disk.so"
+    draw mine)
+  same "$(cksum < mine/$name)" "$(echo mine | cksum)"
+  same "$result" "sample_deck: mine/$name is in the way (1)"
+  rm -r mine
+done
+
 # Prints the sample deck's line of that number.
 card() { echo "$1 front-$1.ppm back-$1.ppm"; }
 
