@@ -19,7 +19,7 @@
 7. A call that's refused changes nothing.
 8. If `compose` reports a failure, it leaves none of its sheets that it can remove, so I can correct
    the cause and run the same command again.
-9. `compose` never removes a file that it didn't write.
+9. Neither `compose` nor `sample_deck` replaces or removes a file that it didn't write.
 10. Wherever my artwork reaches into the job's bleed, that's what is printed there, pixel for pixel, on
     both sides. None of it is printed beyond the job's bleed.
 11. Each back moves by exactly the shift that I gave, on every sheet.
@@ -59,7 +59,8 @@
   its pixels. Of several images in one file, it prints the first.
 - `compose` writes a sheet's sides under names that end in .part, and renames one and then the other
   once both are whole.
-- If a file of mine has a name that the job needs, with or without .part, the job fails with
+- If a file of mine has a name that either command needs, with or without .part, the command fails with
   `PATH is in the way`, and my file stays.
+- If `sample_deck` fails partway, it leaves the images that it finished, but no deck.txt.
 - A finished sheet that I rename, replace, edit or touch while the job runs is mine from then on, and
   stays if the job fails. A .part file that I write into is still the job's.

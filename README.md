@@ -13,6 +13,7 @@ You need Stet, make and a C++20 compiler.
     dist/compose dist/deck/deck.txt dist/sheets flip=long-edge
 
 That writes both sides of two sheets, as PPM files. Run `dist/compose` alone to see its options.
+Each command's folder has to be new or empty. Otherwise it says so, and changes nothing.
 
 ## The command
 - A line of the list ends at LF, at CR LF or at CR alone, in any mix. The last needs no ending.

@@ -101,8 +101,7 @@ class Job {
         height_(settings.sheet_height), bleed_(settings.bleed), front_row_(settings.sheet_width),
         back_row_(settings.sheet_width) {
     // Sheets that were left by a longer job would be printed along with these.
-    fs::create_directories(folder);
-    if (!fs::is_empty(folder)) throw std::runtime_error(folder.string() + " isn't empty");
+    files::require_empty_folder(folder);
   }
 
   // The writers remove the sheet that's under way.

@@ -8,6 +8,7 @@
 #include <cerrno>
 #include <cstdio>
 #include <filesystem>
+#include <fstream>
 #include <optional>
 #include <stdexcept>
 #include <string>
@@ -57,6 +58,12 @@ inline void remove_if_unchanged(const char *path, const Stamp &stamp) {
   if (stamp_at(path) == stamp) std::remove(path);
 }
 
+// Makes the folder if it isn't there.
+inline void require_empty_folder(const std::filesystem::path &folder) {
+  std::filesystem::create_directories(folder);
+  if (!std::filesystem::is_empty(folder)) throw std::runtime_error(folder.string() + " isn't empty");
+}
+
 // Holds what `open` returned, and closes it.
 struct Descriptor {
   const int number;
@@ -89,6 +96,9 @@ class Draft {
   Draft &operator=(const Draft &) = delete;
 
   const char *path() const { return path_.c_str(); }
+
+  // With `in`, this neither creates a file nor empties one.
+  std::ofstream stream() const { return std::ofstream(path_, std::ios::binary | std::ios::in); }
 
   // This is of the file that was created, whatever is now at its path.
   std::optional<Stamp> stamp() const {

@@ -100,9 +100,7 @@ class Reader {
 class Writer {
  public:
   Writer(const Path &path, std::int64_t width, std::int64_t height)
-      : path_(path), draft_(path) {
-    // With `in`, this neither creates a file nor empties one.
-    file_.open(draft_.path(), std::ios::binary | std::ios::in);
+      : path_(path), draft_(path), file_(draft_.stream()) {
     if (!file_) fail(path_, "can't be created");
     file_ << "P6\n" << width << ' ' << height << "\n255\n";
     first_row_ = file_.tellp();

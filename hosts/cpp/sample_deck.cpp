@@ -4,12 +4,11 @@
 #include <iostream>
 #include <string>
 
+#include "files.hpp"
 #include "ppm.hpp"
 
 static void draw_face(const ppm::Path &path, int pips, std::uint32_t ground, std::uint32_t figure) {
   const int width = 750, height = 1050, pip_pitch = 90, pip_radius = 32;
-  std::filesystem::remove(path);  // A writer won't replace an earlier run's files.
-  std::filesystem::remove(path.string() + ".part");
   ppm::Writer file(path, width, height);
   std::vector<std::uint32_t> row(width);
   for (int y = 0; y < height; y++) {
@@ -29,8 +28,9 @@ static void draw_face(const ppm::Path &path, int pips, std::uint32_t ground, std
 }
 
 static void draw_deck(const ppm::Path &folder) {
-  std::filesystem::create_directories(folder);
-  std::ofstream deck(folder / "deck.txt");
+  files::require_empty_folder(folder);
+  files::Draft draft(folder / "deck.txt");
+  std::ofstream deck = draft.stream();
   int pips = 0;
   for (std::uint32_t color : {0xc0392b, 0xd68910, 0x1e8449, 0x2471a3, 0x7d3c98}) {
     pips++;
@@ -40,7 +40,9 @@ static void draw_deck(const ppm::Path &folder) {
     draw_face(folder / back, pips, color, 0x22262b);
     deck << pips << ' ' << front << ' ' << back << '\n';
   }
-  if (!deck.flush()) ppm::fail(folder / "deck.txt", "can't be written");
+  deck.close();
+  if (!deck) ppm::fail(folder / "deck.txt", "can't be written");
+  draft.keep();
 }
 
 int main(int argc, char **argv) {
