@@ -14,6 +14,9 @@ dist/libcardsheet.a: $(wildcard *.stet)
 dist/%: hosts/cpp/%.cpp $(wildcard hosts/cpp/*.hpp) dist/libcardsheet.a
 	$(CXX) $(CXXFLAGS) -Idist/c $< dist/libcardsheet.a -pthread -o $@
 
+dist/%_unoptimized: hosts/cpp/%.cpp $(wildcard hosts/cpp/*.hpp) dist/libcardsheet.a
+	$(CXX) $(CXXFLAGS) -O0 -Idist/c $< dist/libcardsheet.a -pthread -o $@
+
 dist/failing_disk.so: hosts/cpp/failing_disk.cpp
 	mkdir -p dist
 	$(CXX) $(CXXFLAGS) -shared -fPIC $< -o $@

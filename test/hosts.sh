@@ -2,12 +2,15 @@
 # Builds the library and its C++ callers, and tests them. It runs in the package's folder.
 set -e
 
-make --always-make --jobs=4 all dist/enlarge dist/failing_disk.so
+make --always-make --jobs=4 all dist/enlarge dist/failing_disk.so \
+  dist/settings_test dist/settings_test_unoptimized
 
 # These run side by side, and each is waited for even if another fails.
 started= failed=0
 start() { "$@" & started="$started $!"; }
 start dist/cardsheet_test
+start dist/settings_test
+start dist/settings_test_unoptimized
 start sh hosts/cpp/compose_test.sh "$PWD/dist/compose" "$PWD/dist/failing_disk.so"
 start sh hosts/cpp/sample_test.sh "$PWD/dist"
 start sh hosts/cpp/list_test.sh "$PWD/dist"
