@@ -24,6 +24,12 @@ using ImageSize = cardsheet_ImageSize;
 using OwnBleed = cardsheet_OwnBleed;
 using RowPlace = cardsheet_RowPlace;
 
+// A caller can't set a field that's newer than it is, so each needs a default. C++ allows a const
+// object with no initializer only if they all have one.
+template <class Record>
+concept HasEveryDefault = requires { new const Record; };
+static_assert(HasEveryDefault<Settings>, "a setting has no default");
+
 enum class Side : cardsheet_Side { front = cardsheet_Side_front, back = cardsheet_Side_back };
 
 class BadSettings : public std::invalid_argument {
