@@ -5,8 +5,10 @@ CXXFLAGS = -std=c++20 -O2 -Wall -Wextra
 all: dist/compose dist/sample_deck dist/cardsheet_test
 
 # The generated C goes into the archive too, so that a caller links just one file.
-dist/libcardsheet.a: $(wildcard *.stet)
+dist/libcardsheet.a: $(wildcard *.stet) hosts/cpp/default_settings.awk
 	stet build --lib c cardsheet.stet -o dist/c
+	awk -f hosts/cpp/default_settings.awk dist/c/cardsheet.h > dist/with_defaults.h
+	mv dist/with_defaults.h dist/c/cardsheet.h
 	cd dist/c && $(CC) $(CFLAGS) -c cardsheet_rt.c cardsheet_try.c
 	cp dist/c/libcardsheet.a $@
 	$(AR) rs $@ dist/c/cardsheet_rt.o dist/c/cardsheet_try.o

@@ -24,7 +24,8 @@
     both sides. None of it is printed beyond the job's bleed.
 11. Each back moves by exactly the shift that I gave, on every sheet.
 12. A shift never changes a front.
-13. With no shift, I get just the rows that I got before there were shifts, in the same order.
+13. If I give no shift, no back is shifted, however I declare my settings in C++. I get just the rows
+    that I got before there were shifts, in the same order.
 
 ## Other rules
 - All cards of a job are cut to one size. They fill the front from left to right and top to bottom,

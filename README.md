@@ -91,8 +91,8 @@ int main() {
 - A flip, a rotation or a side that's none of its named values throws `std::invalid_argument`, and so
   do front and back rows that overlap. That doesn't lose the job either.
 - Running out of memory throws `std::bad_alloc`, and loses the job.
-- The generated dist/c/cardsheet.h describes every setting and call. hosts/cpp/compose.cpp is a whole
-  caller.
+- The generated dist/c/cardsheet.h describes every setting and call. Use the one that `make` writes,
+  since it adds the settings' defaults for C++. hosts/cpp/compose.cpp is a whole caller.
 
 ## Artwork that has its own bleed
 The job's bleed is how far printing goes past each cut. An image's own bleed fills as much of that as
@@ -134,7 +134,8 @@ right and up:
 
     dist/compose deck.txt sheets back-shift-x=12 back-shift-y=-9
 
-From C++, set `settings.back_shift_x` and `settings.back_shift_y`. In `Settings settings{}`, both are 0.
+From C++, set `settings.back_shift_x` and `settings.back_shift_y`. Like every setting, each is 0 unless
+you give it, whether or not you declare your settings with braces.
 
 - The margin stays where it is, and bare. A mark that's moved into it, or off the sheet, loses that part.
 - **A shift that would move a card or its bleed there is refused,** as `shift_does_not_fit`, even if only

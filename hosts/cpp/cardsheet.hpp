@@ -28,7 +28,7 @@ using RowPlace = cardsheet_RowPlace;
 // object with no initializer only if they all have one.
 template <class Record>
 concept HasEveryDefault = requires { new const Record; };
-static_assert(HasEveryDefault<Settings>, "a setting has no default");
+static_assert(HasEveryDefault<Settings>, "a setting has no default, so build cardsheet.h with make");
 
 enum class Side : cardsheet_Side { front = cardsheet_Side_front, back = cardsheet_Side_back };
 
