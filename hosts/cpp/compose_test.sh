@@ -159,6 +159,15 @@ for first in R '#' ' ' '\n' '\r'; do
   done
 done
 
+# Spare bytes aren't another image just because they begin with P6. Pixels can look like a comment.
+is_refused '\n' '#\nRGBr' P6
+is_refused '\n' '#c\nRGB' 'P6\n'
+is_refused '\n' RGBrgb P6
+is_refused '\n' RGBrgb 'P6\n2 1\n'
+is_printed '\n' RGBrgb 'P6\n# next\n2 1\n255\nXYZxyz'
+is_printed '\n' '#GBrgb' 'P6\n2 1\n255\nXYZxyz'
+is_printed '\n' '#\nBrgb' ''
+
 # However its lines end, a list gives each card as often as it's ordered, and a bad line has the
 # number that an editor shows. This tries every mix of endings around each kind of line with no card.
 in_a_row='sheet-width=4 sheet-height=1 card-width=1 card-height=1'

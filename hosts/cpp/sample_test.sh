@@ -130,6 +130,11 @@ for encoding in UTF-16LE UTF-16BE; do
   same "$(ls -A out)" ''
 done
 
+# This purple card's last bytes spell P6, but they're only spare because of the comment after its 255.
+{ printf 'P6\n750 1050\n255\n# scanned\n'; yes '6 P' | head -n 787500 | tr -d '\n'; } > a.ppm
+same "$(run '1 a.ppm a.ppm')" 'compose: line 1: a.ppm has more bytes than its header says (1)'
+same "$(ls -A out 2>&1)" ''
+
 # A job that fails leaves an empty folder, so the same command can be run again.
 lost="compose: line 6: lost.ppm can't be opened (1)"
 same "$(run "${sample}1 lost.ppm back-1.ppm\n")" "$lost"
