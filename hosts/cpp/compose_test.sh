@@ -168,6 +168,28 @@ is_printed '\n' RGBrgb 'P6\n# next\n2 1\n255\nXYZxyz'
 is_printed '\n' '#GBrgb' 'P6\n2 1\n255\nXYZxyz'
 is_printed '\n' '#\nBrgb' ''
 
+# They have to begin with a whole header, whatever its numbers are. No part of one will do.
+for header in 'P6 2 1 255 ' 'P6\t0\v007\f65535\r' 'P6#\n2# 1 \r1 # 2 \n#\r\n 3\n' \
+  'P6 99999999999999999999 1 1\n'; do
+  is_printed '\n' RGBrgb "$header"
+  while header=$(printf %s "$header" | sed 's/\\\{0,1\}.$//') && [ "$header" ]; do
+    is_refused '\n' RGBrgb "$header"
+  done
+done
+
+# Each byte of a header is left out, or replaced by one of each kind. A pattern says which are whole.
+for at in $(seq 15); do
+  for byte in '' ' ' 6 P x + - '#'; do
+    header=$(echo 'P6 22 11 255 RG' | sed "s/./$byte/$at")
+    if echo "$header" | grep -Eq '^P6( +[0-9]+){3} '; then
+      is_printed '\n' RGBrgb "$header"
+    else
+      is_refused '\n' RGBrgb "$header"
+    fi
+  done
+done
+is_refused '\n' RGBrgb '\nP6 2 1 255 XYZxyz'
+
 # However its lines end, a list gives each card as often as it's ordered, and a bad line has the
 # number that an editor shows. This tries every mix of endings around each kind of line with no card.
 in_a_row='sheet-width=4 sheet-height=1 card-width=1 card-height=1'
