@@ -57,7 +57,9 @@
 - If a job fails and finds that its list has changed, it reports the change, whatever else went wrong.
 - A comment in a list runs to the end of its line, whatever it holds, even a byte order mark.
 - `compose` refuses an image with bytes left over, apart from a last line feed that can't have moved
-  its pixels. Of several images in one file, it prints the first.
+  its pixels. Of several images in one file, it prints the first. Bytes count as another image only if
+  they begin with `P6` and three numbers, with white space or comments between them, and white space after.
+  Those numbers are digits with no sign, and can have any value.
 - `compose` writes a sheet's sides under names that end in .part, and renames one and then the other
   once both are whole.
 - If a file of mine has a name that either command needs, with or without .part, the command fails with

@@ -26,6 +26,9 @@ Each command's folder has to be new or empty. Otherwise it says so, and changes 
 - An image is an 8-bit binary PPM file. A comment in its header ends at its first CR or LF, and has to
   come before the 255. One after the 255 gets the image refused, and so do spare bytes, such as the LF
   of a header that ends in CR LF. NOTES.md says which trailing bytes are allowed.
+- **A comment after the 255 is noticed only by the spare bytes that it leaves.** An image with none is
+  printed, even if its pixels look like a comment. So a real comment there is printed as pixels if the file
+  is also short by just that many bytes, or if the bytes left over happen to begin with a whole header.
 - A job that fails removes every sheet that it wrote, finished or not, so the same command can be run
   again. It leaves the folder, and any file of yours. It reports its first failure, even if a removal
   fails too. To know its own files, it keeps 64 bytes of memory for each sheet.

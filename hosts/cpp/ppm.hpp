@@ -66,8 +66,18 @@ class Reader {
   void check_end() {
     std::string rest(2, '\0');
     rest.resize(file_.read(rest.data(), rest.size()).gcount());
-    if (rest.empty() || rest == "P6" || (rest == "\n" && !starts_with_space_)) return;
+    if (rest.empty() || (rest == "\n" && !starts_with_space_)) return;
+    if (rest == "P6" && skip_rest_of_header()) return;
     fail(path_, "has more bytes than its header says");
+  }
+
+  // Returns whether it was all there. Its image isn't printed, so any three numbers will do.
+  bool skip_rest_of_header() {
+    for (int numbers = 0; numbers < 3; numbers++) {
+      if (!skip_separators() || !std::isdigit(file_.peek())) return false;
+      while (std::isdigit(file_.peek())) file_.get();
+    }
+    return std::isspace(file_.peek());
   }
 
   // Unlike `read`, `ignore` doesn't count the end of the file as a failure.
@@ -81,8 +91,15 @@ class Reader {
     }
   }
 
-  std::int64_t read_number() {
+  // Returns whether there was any white space or comment.
+  bool skip_separators() {
+    const int first = file_.peek();
     while ((file_ >> std::ws).peek() == '#') skip_comment();
+    return first == '#' || std::isspace(first);
+  }
+
+  std::int64_t read_number() {
+    skip_separators();
     std::int64_t number = 0;
     file_ >> number;
     return number;
