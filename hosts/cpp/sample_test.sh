@@ -135,6 +135,14 @@ done
 same "$(run '1 a.ppm a.ppm')" 'compose: line 1: a.ppm has more bytes than its header says (1)'
 same "$(ls -A out 2>&1)" ''
 
+# With its standard input and output closed, a job gives the same files.
+same "$(run '9 front-1.ppm back-1.ppm')" '2 sheets (0)'
+mv out with-streams
+stdbuf -oL "$dist/compose" deck.txt out <&- >&-
+same "$(head -n 3 out/0002-front.ppm)" "$(printf 'P6\n2480 3508\n255')"
+diff -r with-streams out
+rm -r with-streams out
+
 # A job that fails leaves an empty folder, so the same command can be run again.
 lost="compose: line 6: lost.ppm can't be opened (1)"
 same "$(run "${sample}1 lost.ppm back-1.ppm\n")" "$lost"
