@@ -343,6 +343,31 @@ same "$(run '6 front.ppm back.ppm\n1 short.ppm back.ppm')" \
   "compose: line 2: short.ppm can't be read to its last row (1)"
 same "$(ls -A out 2>&1)" ''
 
+# The files and the exit code don't depend on the standard streams. Each is open or closed, and an
+# output may be a pipe whose other end is closed, which is descriptor 5 here.
+mkfifo unread
+exec 4<> unread 5> unread 4<&-
+for list in '' "$one" '4 front.ppm back.ppm' '5 front.ppm back.ppm' \
+  '5 front.ppm back.ppm\n1 lost.ppm back.ppm'; do
+  usual=$(run "$list")
+  mv out usual
+  for buffering in env 'stdbuf -oL -eL' 'stdbuf -o0 -e0' 'stdbuf -o4096 -e4096'; do
+    for input in '< /dev/null' '<&-'; do
+      for output in '> /dev/null' '>&-' '>&5'; do
+        for errors in '2> /dev/null' '2>&-' '2>&5'; do
+          code=0
+          eval "$buffering \"\$compose\" deck.txt out $tiny $input $output $errors" || code=$?
+          diff -rq usual out
+          same "($code)" "${usual##* }"
+          rm -r out
+        done
+      done
+    done
+  done
+  mv usual out
+done
+exec 5>&-
+
 # A kill leaves no half-written sheet. The deck is a pipe, so the job waits halfway down its first.
 rm -r out
 mkfifo slow-deck
