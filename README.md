@@ -34,6 +34,8 @@ Each command's folder has to be new or empty. Otherwise it says so, and changes 
   fails too. To know its own files, it keeps 64 bytes of memory for each sheet.
 - A job never replaces a file of yours, and fails if one is in a sheet's way. It looks just before it
   renames or removes a file, so it can miss only one that takes that very name in the instant between.
+- The files and the exit code are the same whichever standard streams are closed, and however they're
+  buffered. That includes output to a pipe whose other end is closed.
 - **A job that's killed, as by Ctrl-C, removes nothing.** It leaves its finished sheets, which are only
   part of the deck, and the one under way in files that end in .part. A kill just as a sheet is
   finished can leave its front named, and its back still a .part. Empty the folder before the next try.

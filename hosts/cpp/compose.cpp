@@ -1,6 +1,7 @@
 // Turns a list of PPM card images into PPM print sheets. It holds only a row of each file.
 #include <algorithm>
 #include <charconv>
+#include <csignal>
 #include <cstdio>
 #include <deque>
 #include <iomanip>
@@ -217,8 +218,10 @@ static void add_lines(Job &job, list::Reader &deck, const fs::path &deck_path) {
   }
 }
 
-static void compose(const fs::path &deck_path, const fs::path &folder, const Settings &settings,
-                    const Templates &templates) {
+// Returns the number of sheets. Nothing may be printed until this has closed its files, since one of
+// them may have taken the descriptor of a standard stream that was closed.
+static std::int64_t compose(const fs::path &deck_path, const fs::path &folder,
+                            const Settings &settings, const Templates &templates) {
   list::Reader deck(deck_path);
   Job job(settings, templates, folder);
   try {
@@ -227,12 +230,11 @@ static void compose(const fs::path &deck_path, const fs::path &folder, const Set
     deck.check_unchanged();  // A change may be what made the line bad.
     throw;
   }
-
-  const std::int64_t sheets = job.finish();
-  std::cout << sheets << (sheets == 1 ? " sheet\n" : " sheets\n");
+  return job.finish();
 }
 
 int main(int argc, char **argv) {
+  std::signal(SIGPIPE, SIG_IGN);  // The exit code is the job's, even if nothing reads the output.
   if (argc < 3) {
     std::cerr << usage;
     return 2;
@@ -242,8 +244,9 @@ int main(int argc, char **argv) {
     Settings settings = defaults;
     std::vector<ImageSize> templates;
     for (int i = 3; i < argc; i++) apply_option(argv[i], settings, templates);
-    compose(argv[1], argv[2], settings,
-            Templates({settings.card_width, settings.card_height}, templates));
+    const ImageSize card{settings.card_width, settings.card_height};
+    const std::int64_t sheets = compose(argv[1], argv[2], settings, Templates(card, templates));
+    std::cout << sheets << (sheets == 1 ? " sheet\n" : " sheets\n");
   } catch (const std::exception &error) {
     std::cerr << "compose: " << error.what() << '\n';
     return 1;
