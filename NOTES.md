@@ -1,10 +1,7 @@
 # Notes
 
 ## Open questions
-- **What should a shift do if it would move a back's card or bleed into the margin, or off the sheet?**
-  The margin stays bare, and only a mark is said to lose a part. Cutting off a card or its bleed would
-  break rules 5 and 10 below, so that shift is refused as bad settings, even though it's within 2^28.
-  Every place of the grid counts, since the deck isn't known yet. Longer marks keep more room for a shift.
+None.
 
 ## Rules that must always hold
 1. Every front has its own back exactly behind it, when I flip the sheet the way I chose, apart from
@@ -42,6 +39,8 @@
 - A mark in a gap is cut short to keep clear of the next card, or left out if there's no room.
 - Both sides of every sheet have all of their marks, even around blanks, so a stack can be cut at once.
   But a back's mark loses any part that a shift moves into the margin, or off the sheet.
+- A shift that would move a card or its bleed into the margin, or off the sheet, is bad settings. Every
+  place of the grid counts.
 - Every other reason for bad settings comes before a shift that's out of range, and that comes before
   one that has no room. The grid is never changed to make room for a shift.
 - A card with 0 copies is accepted, and not printed.
@@ -66,4 +65,8 @@
   `PATH is in the way`, and my file stays.
 - If `sample_deck` fails partway, it leaves the images that it finished, but no deck.txt.
 - A finished sheet that I rename, replace, edit or touch while the job runs is mine from then on, and
-  stays if the job fails. A .part file that I write into is still the job's.
+  stays if the job fails. But an edit that keeps its size and time goes unnoticed, so that sheet is removed.
+- A .part file that I write into is still the job's. That spoils its sheet, with no error.
+- A job doesn't follow a folder that's moved. It writes and removes its sheets by the path that I gave.
+- In a list, a backslash in quotes escapes the next character.
+- A back's name sorts before its front's.

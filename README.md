@@ -20,6 +20,8 @@ Each command's folder has to be new or empty. Otherwise it says so, and changes 
 - UTF-8 byte order marks are ignored at the start of any line, so lists can be joined if each ends
   its last line. A list that begins with UTF-16's mark is refused. Nothing else about its encoding is
   checked.
+- In a path that's in double quotes, a backslash escapes the next character. So `"x\y.ppm"` names xy.ppm,
+  and `"x\\y.ppm"` keeps one backslash. Outside quotes, it's an ordinary character.
 - If the list is an ordinary file, a job prints it as it stood when the job began, or else fails with
   `DECK changed during the job`. It goes by a 64-bit digest of the text, so a longer list takes no more
   memory. Renaming a new list over the old one doesn't disturb the job. A pipe is read as it comes.
@@ -39,6 +41,15 @@ Each command's folder has to be new or empty. Otherwise it says so, and changes 
 - **A job that's killed, as by Ctrl-C, removes nothing.** It leaves its finished sheets, which are only
   part of the deck, and the one under way in files that end in .part. A kill just as a sheet is
   finished can leave its front named, and its back still a .part. Empty the folder before the next try.
+- **A back's name sorts before its front's,** so `sheets/*.ppm` would give your printer each back first.
+
+Leave a job's folder alone while it runs, since there are things that it can't tell:
+- An edit that keeps a finished sheet's size and time goes unnoticed. If the job fails, it removes that
+  sheet, with your edit.
+- A job doesn't follow a folder that's moved. It usually fails, and leaves its sheets in the moved folder.
+  If the old path leads to another folder, as with a link that you repoint, it can succeed with its sheets
+  split between the two.
+- Writing into a .part file spoils its sheet, and the job still reports success.
 
 ## Call it
 For each card, call `begin_card`, push the rows of both faces, and collect the sheet rows that are
@@ -188,9 +199,10 @@ it generates calls them "not proved".
 ## What's only tested
 - The bytes of memory that a job holds, both between calls and within one.
 - That a job with no shift gives the very files that it gave before there were shifts.
-- All of the C++: the class, the command and its PPM files. That includes reading every card from
-  your list, finding the card in a template, skipping the columns that won't be printed, removing a
-  failed job's sheets, and leaving your own files alone.
+- All of the C++: the class, its settings' defaults, the commands and their PPM files. That includes
+  reading every card from your list, noticing that it has changed, finding the card in a template,
+  skipping the columns that won't be printed, removing a failed job's sheets, and leaving your own files
+  alone.
 
 The tests also compare thousands of random jobs with a plain composer, pixel for pixel, including jobs
 with uneven own bleed or a shift, and jobs whose calls come in any order. They flip the sheets, cut them
@@ -199,7 +211,8 @@ along the marks, and check the pile against the order.
 test/hosts.sh tests the C++ side, with a deck of 500 full-size cards, one of 300,000 tiny ones, and an
 image that's 2^28 pixels wide. It also kills the command, and fills its disk, at each write of a small
 job. It fails each of that job's renames and allocations, puts files in a running job's way, and races
-two jobs for one folder.
+two jobs for one folder. It changes a list at each read of its job, and closes each mix of the standard
+streams.
 
 ## What's checked as it runs
 - That a flip, a rotation or a side from C++ is one of its named values.
