@@ -23,8 +23,11 @@ Each command's folder has to be new or empty. Otherwise it says so, and changes 
 - In a path that's in double quotes, a backslash escapes the next character. So `"x\y.ppm"` names xy.ppm,
   and `"x\\y.ppm"` keeps one backslash. Outside quotes, it's an ordinary character.
 - If the list is an ordinary file, a job prints it as it stood when the job began, or else fails with
-  `DECK changed during the job`. It goes by a 64-bit digest of the text, so a longer list takes no more
-  memory. Renaming a new list over the old one doesn't disturb the job. A pipe is read as it comes.
+  `DECK changed during the job`. Renaming a new list over the old one doesn't disturb the job. A pipe is
+  read as it comes.
+- A job knows its list by a 64-bit digest, so a longer list takes no more memory. While it first takes that
+  digest, it goes by the file's size and times. So a save at that moment can count as coming before the job,
+  if it keeps the size and is in the same tick of the disk's clock as the save before.
 - An image is an 8-bit binary PPM file. A comment in its header ends at its first CR or LF, and has to
   come before the 255. One after the 255 gets the image refused, and so do spare bytes, such as the LF
   of a header that ends in CR LF. NOTES.md says which trailing bytes are allowed.

@@ -108,7 +108,9 @@ at_every_read() {
 for edit in '1{h;d;};$G' '1s/A/B/' '$s/^1/2/' '$p' '$d' d '1s/^/ /' 's/^1/x/' 's/\.ppm/.png/' \
   "1s/^1 /$(printf '\377\376')/"; do
   LC_ALL=C sed "$edit" first.txt > second.txt
-  at_every_read is_usual_or_refused "$save_with_old_time"
+
+  # Until the folder is made, the job goes by the clock that dates files, which can take 10 ms to tick.
+  at_every_read is_usual_or_refused "{ [ -d out ] || sleep 0.02; } && $save_with_old_time"
 
   # Once the folder is made, that holds even if the list's times show nothing, and it's put back at once.
   at_every_read is_usual_or_refused "[ ! -d out ] || $save" CLOCK=stopped \
