@@ -45,6 +45,11 @@ Each command's folder has to be new or empty. Otherwise it says so, and changes 
   part of the deck, and the one under way in files that end in .part. A kill just as a sheet is
   finished can leave its front named, and its back still a .part. Empty the folder before the next try.
 - **A back's name sorts before its front's,** so `sheets/*.ppm` would give your printer each back first.
+  Sheet 10000 also sorts before sheet 1001.
+- A list that's a symbolic link takes its images from the link's folder, and not from the real list's.
+  So one that's given as /dev/stdin looks for them in /dev.
+- If a card's faces come through named pipes, write both at once. A program that writes all of the front
+  and then the back can hang the job.
 
 Leave a job's folder alone while it runs, since there are things that it can't tell:
 - An edit that keeps a finished sheet's size and time goes unnoticed. If the job fails, it removes that
