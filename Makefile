@@ -1,6 +1,10 @@
 # Builds the library and its C++ callers in dist/.
 CFLAGS = -O2
 CXXFLAGS = -std=c++20 -O2 -Wall -Wextra
+INCLUDES = -Ihosts/cpp -Idist/c
+HEADERS = $(wildcard hosts/cpp/*.hpp test/*/*.hpp)
+
+vpath %.cpp hosts/cpp test/library test/support
 
 all: dist/compose dist/sample_deck dist/cardsheet_test
 
@@ -13,13 +17,14 @@ dist/libcardsheet.a: $(wildcard *.stet) hosts/cpp/default_settings.awk
 	cp dist/c/libcardsheet.a $@
 	$(AR) rs $@ dist/c/cardsheet_rt.o dist/c/cardsheet_try.o
 
-dist/%: hosts/cpp/%.cpp $(wildcard hosts/cpp/*.hpp) dist/libcardsheet.a
-	$(CXX) $(CXXFLAGS) -Idist/c $< dist/libcardsheet.a -pthread -o $@
+dist/%: %.cpp $(HEADERS) dist/libcardsheet.a
+	$(CXX) $(CXXFLAGS) $(INCLUDES) $< dist/libcardsheet.a -pthread -o $@
 
-dist/%_unoptimized: hosts/cpp/%.cpp $(wildcard hosts/cpp/*.hpp) dist/libcardsheet.a
-	$(CXX) $(CXXFLAGS) -O0 -Idist/c $< dist/libcardsheet.a -pthread -o $@
+dist/%_unoptimized: %.cpp $(HEADERS) dist/libcardsheet.a
+	$(CXX) $(CXXFLAGS) -O0 $(INCLUDES) $< dist/libcardsheet.a -pthread -o $@
 
-dist/failing_disk.so: hosts/cpp/failing_disk.cpp
+# The tests preload these into a command.
+dist/%.so: %.cpp $(HEADERS)
 	mkdir -p dist
 	$(CXX) $(CXXFLAGS) -shared -fPIC $< -o $@
 

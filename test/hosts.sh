@@ -11,9 +11,9 @@ start() { "$@" & started="$started $!"; }
 start dist/cardsheet_test
 start dist/settings_test
 start dist/settings_test_unoptimized
-start sh hosts/cpp/compose_test.sh "$PWD/dist/compose" "$PWD/dist/failing_disk.so"
-start sh hosts/cpp/sample_test.sh "$PWD/dist"
-start sh hosts/cpp/list_test.sh "$PWD/dist"
+start sh test/compose_test.sh "$PWD/dist/compose" "$PWD/dist/failing_disk.so"
+start sh test/sample_test.sh "$PWD/dist"
+start sh test/list_test.sh "$PWD/dist"
 for job in $started; do wait $job || failed=1; done
 [ $failed = 0 ]
 
