@@ -8,6 +8,8 @@ vpath %.cpp hosts/cpp test/library test/support
 
 all: dist/compose dist/sample_deck dist/cardsheet_test
 
+test-programs: all dist/settings_test dist/settings_test_unoptimized dist/enlarge dist/failing_disk.so
+
 # The generated C goes into the archive too, so that a caller links just one file.
 dist/libcardsheet.a: $(wildcard *.stet) hosts/cpp/default_settings.awk
 	stet build --lib c cardsheet.stet -o dist/c
@@ -28,5 +30,5 @@ dist/%.so: %.cpp $(HEADERS)
 	mkdir -p dist
 	$(CXX) $(CXXFLAGS) -shared -fPIC $< -o $@
 
-.PHONY: all
+.PHONY: all test-programs
 .DELETE_ON_ERROR:

@@ -32,61 +32,12 @@ run() {
 
 image '2 3' ABCDEF > front.ppm
 image '2 3' abcdef > back.ppm
-image '3 2' UVWXYZ > 'wide one.ppm'
 image '2 3' ABCDE > short.ppm
 image '2 2' ABCD > square.ppm
 
-same "$(run '# cards\n\n4 front.ppm back.ppm\r\n1 "wide one.ppm" back.ppm')" '2 sheets (0)'
-same "$(letters out/0001-front.ppm)" 'ABAB CDCD EFEF ABAB CDCD EFEF ....'
-same "$(letters out/0002-front.ppm)" 'WZ.. VY.. UX.. .... .... .... ....'
-same "$(letters out/0002-back.ppm)" '..ab ..cd ..ef .... .... .... ....'
-same "$("$compose" deck.txt out 2>&1)" "compose: out isn't empty"
-
 one='1 front.ppm back.ppm'
-same "$(run "$one" flip=short-edge)" '1 sheet (0)'
-same "$(letters out/0001-back.ppm)" '.... .... .... .... fe.. dc.. ba..'
-same "$(run "$one" rotation=sideways)" '1 sheet (0)'
-same "$(letters out/0001-front.ppm)" 'ECA. FDB. .... .... .... .... ....'
-same "$(letters out/0001-back.ppm)" '.bdf .ace .... .... .... .... ....'
-same "$(run "$one" sheet-width=8 sheet-height=9 bleed=1 mark-length=1 mark-thickness=1 mark-clearance=1)" '1 sheet (0)'
-same "$(letters out/0001-front.ppm)" \
-  '..#..#.. ........ #.AABB.# ..AABB.. ..CCDD.. ..EEFF.. #.EEFF.# ........ ..#..#..'
-
-# Each length is different, so that no option can be taken for another.
-image '1 1' A > dot.ppm
-spaced() {
-  run '2 dot.ppm dot.ppm' sheet-width=32 sheet-height=23 card-width=1 card-height=1 \
-    bleed=1 mark-clearance=2 mark-length=3 mark-thickness=4 margin=5 gap=6 "$@"
-}
-row() { letters out/0001-front.ppm | cut -d ' ' -f $(($1 + 1)); }
-same "$(spaced)" '1 sheet (0)'
-same "$(row 4)" '................................'
-same "$(row 5)" '.........#####....#####.........'
-same "$(row 11)" '.....###..AAA..##..AAA..###.....'
-same "$(spaced margin=6)" 'compose: no card fits inside the margin, with its bleed and its marks (1)'
-same "$(spaced card-width=0)" 'compose: each side of the sheet and the card must be from 1 to 2^28 pixels (1)'
-same "$(spaced gap=-1)" 'compose: the bleed, the gap and the margin must be from 0 to 2^28 pixels (1)'
-same "$(spaced mark-clearance=0)" \
-  "compose: a mark's length, thickness and clearance must be from 1 to 2^28 pixels (1)"
-
-# A bad shift is refused before the folder is made, and other bad settings come first.
-is_bad_shift() {
-  why=$1
-  shift
-  same "$(run "$one" "$@")" "compose: $why (1)"
-  [ ! -e out ]
-}
-is_bad_shift 'bad number: 1.5' back-shift-x=1.5
-for far in back-shift-x=268435457 back-shift-y=-9223372036854775808; do
-  is_bad_shift "the back's shift must be from -2^28 to 2^28 pixels" $far
-  is_bad_shift 'the bleed, the gap and the margin must be from 0 to 2^28 pixels' $far bleed=-1
-done
-no_room="the back's shift would move a card or its bleed into the margin, or off the sheet"
-for far in back-shift-x=1 back-shift-y=-1 back-shift-y=2 back-shift-x=268435456; do
-  is_bad_shift "$no_room" $far
-done
-same "$(run '3 front.ppm back.ppm' back-shift-y=1)" '1 sheet (0)'
-same "$(letters out/0001-back.ppm)" '.... abab cdcd efef ..ab ..cd ..ef'
+same "$(run "$one")" '1 sheet (0)'
+same "$("$compose" deck.txt out 2>&1)" "compose: out isn't empty"
 
 # Red, green and blue keep their order.
 printf 'P6\n1 1\n255\n\nG\377' > color.ppm
@@ -324,7 +275,6 @@ for text in 5x0 0x5 5 5x4x3 -5x4 5x-4 +5x4 '' x 5x x4 5X4 ' 5x4' '5 x4' 5.0x4 26
   [ ! -e out ]
 done
 same "$(run '' template=268435456x268435456)" '0 sheets (0)'
-"$compose" 2>&1 | grep -q template=825x1125
 
 same "$(run '')" '0 sheets (0)'
 same "$("$compose" . out 2>&1)" "compose: . can't be read"
@@ -335,8 +285,6 @@ same "$(run '1 lost.ppm back.ppm')" "compose: line 1: lost.ppm can't be opened (
 same "$(run '1 deck.txt back.ppm')" "compose: line 1: deck.txt isn't an 8-bit binary PPM file (1)"
 same "$(run '1 front.ppm square.ppm')" \
   'compose: line 1: square.ppm is 2x2, which fits neither the card nor a template (1)'
-same "$(run "$one" flip=over)" 'compose: unknown option: flip=over (1)'
-same "$(run "$one" bleed=2)" 'compose: no card fits inside the margin, with its bleed and its marks (1)'
 
 # A failure leaves no sheet, finished or not.
 same "$(run '6 front.ppm back.ppm\n1 short.ppm back.ppm')" \

@@ -2,8 +2,7 @@
 # Builds the library and its C++ callers, and tests them. It runs in the package's folder.
 set -e
 
-make --always-make --jobs=4 all dist/enlarge dist/failing_disk.so \
-  dist/settings_test dist/settings_test_unoptimized
+make --silent --always-make --jobs=4 test-programs
 
 # These run side by side, and each is waited for even if another fails.
 started= failed=0
@@ -11,6 +10,7 @@ start() { "$@" & started="$started $!"; }
 start dist/cardsheet_test
 start dist/settings_test
 start dist/settings_test_unoptimized
+for file in test/commands/*.sh; do start sh test/support/run_cases.sh "$file"; done
 start sh test/compose_test.sh "$PWD/dist/compose" "$PWD/dist/failing_disk.so"
 start sh test/sample_test.sh "$PWD/dist"
 start sh test/list_test.sh "$PWD/dist"
