@@ -39,157 +39,10 @@ one='1 front.ppm back.ppm'
 same "$(run "$one")" '1 sheet (0)'
 same "$("$compose" deck.txt out 2>&1)" "compose: out isn't empty"
 
-# Red, green and blue keep their order.
-printf 'P6\n1 1\n255\n\nG\377' > color.ppm
-same "$(run '1 color.ppm color.ppm' sheet-width=1 sheet-height=1 card-width=1 card-height=1)" '1 sheet (0)'
-cmp color.ppm out/0001-front.ppm
-
-# A comment in a header can end in CR alone.
-two_pixels='sheet-width=2 sheet-height=1 card-width=2 card-height=1'
-printf 'P6\n2 1\n255\nRGBrgb' > plain.ppm
-printf 'P6\r# scan\r2 1\r255\rRGBrgb' > scan.ppm
-same "$(run '1 scan.ppm scan.ppm' $two_pixels)" '1 sheet (0)'
-cmp plain.ppm out/0001-front.ppm
-
-# A comment before the 255 changes nothing, wherever it is and however it ends. One after it is
-# refused, and so is one that never ends.
-try_image() {
-  printf "$1" > scan.ppm
-  run '1 scan.ppm scan.ppm' $two_pixels
-}
-not_ppm="compose: line 1: scan.ppm isn't an 8-bit binary PPM file (1)"
-for ending in '\n' '\r\n' '\r'; do
-  for comment in "#$ending" "# 7 7$ending" "# a$ending# b\n" "# a\n# b$ending"; do
-    for header in "P6\n${comment}2 1\n" "P6${comment}2 1\r" "P6 2${comment}1\n" "P6 2 1 $comment"; do
-      same "$(try_image "${header}255\nRGBrgb")" '1 sheet (0)'
-      cmp plain.ppm out/0001-front.ppm
-    done
-    same "$(try_image "P6 2 1 255${comment}RGBrgb")" "$not_ppm"
-    same "$(try_image "P6 2 1 255$ending${comment}RGBrgb")" \
-      'compose: line 1: scan.ppm has more bytes than its header says (1)'
-  done
-done
-same "$(try_image 'P6 # 2 1 255 RGBrgb')" "$not_ppm"
-
-# The header's last line feed would be taken for a color, and would push the others along.
 printf 'P6\r\n2 3\r\n255\r\nRGBRGBRGBRGBRGBRGB' > windows.ppm
-same "$(run '1 windows.ppm back.ppm')" \
-  'compose: line 1: windows.ppm has more bytes than its header says (1)'
-
-# However an image is padded, it's either printed with its own pixels or refused.
-try_padded() {
-  header_end=$1 pixels=$2 trailer=$3
-  printf "P6\n2 1\n255\n$pixels" > meant.ppm
-  printf "P6\n2 1\n255$header_end$pixels$trailer" > padded.ppm
-  run '1 padded.ppm padded.ppm' sheet-width=2 sheet-height=1 card-width=2 card-height=1
-}
-is_printed() {
-  same "$(try_padded "$@")" '1 sheet (0)'
-  cmp meant.ppm out/0001-front.ppm
-}
-is_refused() {
-  same "$(try_padded "$@")" 'compose: line 1: padded.ppm has more bytes than its header says (1)'
-}
-for first in R '#' ' ' '\n' '\r'; do
-  for last in b '#' ' ' '\n' '\r'; do
-    colors="${first}GBrg$last"
-    is_printed '\n' "$colors" ''
-    is_printed '\r' "$colors" ''
-    is_printed '\n' "$colors" 'P6\n2 1\n255\nsecond'
-    is_refused '\n' "$colors" 'Aa'
-    for too_long in '\r\n' ' \n' '\n\n' '\n ' '\n# a comment\n'; do
-      is_refused "$too_long" "$colors" ''
-      is_refused "$too_long" "$colors" '\n'
-    done
-
-    # If the first byte could be the header's, there's no telling which end has the spare one.
-    case $first in
-      R | '#') is_printed '\n' "$colors" '\n' ;;
-      *) is_refused '\n' "$colors" '\n' ;;
-    esac
-  done
-done
-
-# Spare bytes aren't another image just because they begin with P6. Pixels can look like a comment.
-is_refused '\n' '#\nRGBr' P6
-is_refused '\n' '#c\nRGB' 'P6\n'
-is_refused '\n' RGBrgb P6
-is_refused '\n' RGBrgb 'P6\n2 1\n'
-is_printed '\n' RGBrgb 'P6\n# next\n2 1\n255\nXYZxyz'
-is_printed '\n' '#GBrgb' 'P6\n2 1\n255\nXYZxyz'
-is_printed '\n' '#\nBrgb' ''
-
-# They have to begin with a whole header, whatever its numbers are. No part of one will do.
-for header in 'P6 2 1 255 ' 'P6\t0\v007\f65535\r' 'P6#\n2# 1 \r1 # 2 \n#\r\n 3\n' \
-  'P6 99999999999999999999 1 1\n'; do
-  is_printed '\n' RGBrgb "$header"
-  while header=$(printf %s "$header" | sed 's/\\\{0,1\}.$//') && [ "$header" ]; do
-    is_refused '\n' RGBrgb "$header"
-  done
-done
-
-# Each byte of a header is left out, or replaced by one of each kind. A pattern says which are whole.
-for at in $(seq 15); do
-  for byte in '' ' ' 6 P x + - '#'; do
-    header=$(echo 'P6 22 11 255 RG' | sed "s/./$byte/$at")
-    if echo "$header" | grep -Eq '^P6( +[0-9]+){3} '; then
-      is_printed '\n' RGBrgb "$header"
-    else
-      is_refused '\n' RGBrgb "$header"
-    fi
-  done
-done
-is_refused '\n' RGBrgb '\nP6 2 1 255 XYZxyz'
-
-# However its lines end, a list gives each card as often as it's ordered, and a bad line has the
-# number that an editor shows. This tries every mix of endings around each kind of line with no card.
 in_a_row='sheet-width=4 sheet-height=1 card-width=1 card-height=1'
 image '1 1' A > A.ppm
 image '1 1' B > B.ppm
-is_three_lines_of_ABB() {
-  for last_ending in '' '\n' '\r\n' '\r'; do
-    same "$(run "$1$last_ending" $in_a_row)" '1 sheet (0)'
-    same "$(letters out/0001-front.ppm)" 'ABB.'
-    [ "$last_ending" ] || continue
-    same "$(run "$1${last_ending}bad" $in_a_row)" 'compose: line 4: expected COPIES FRONT BACK (1)'
-  done
-}
-one_a='1 A.ppm A.ppm' two_b='2 B.ppm "B.ppm"'
-for no_card in '# 1 A.ppm A.ppm' '#' ' ' '' '0 A.ppm A.ppm'; do
-  for first in '\n' '\r\n' '\r'; do
-    for second in '\n' '\r\n' '\r'; do
-      is_three_lines_of_ABB "$no_card$first$one_a$second$two_b"
-      [ "$first$no_card$second" = '\r\n' ] && continue  # That's one ending, with no line in it.
-      is_three_lines_of_ABB "$one_a$first$no_card$second$two_b"
-    done
-  done
-done
-
-# Joining lists can put a byte order mark at the start of any line, or two if a list was empty.
-mark='\0357\0273\0277'
-for marks in "$mark" "$mark$mark"; do
-  for ending in '\n' '\r\n' '\r'; do
-    for no_card in '# 1 A.ppm A.ppm' ' ' ''; do
-      is_three_lines_of_ABB "$marks$one_a$ending$marks$no_card$ending$marks$two_b"
-      is_three_lines_of_ABB "$marks$no_card$ending$one_a$ending$two_b"
-    done
-  done
-done
-
-# Anywhere else, those bytes are kept. Only a list's first two bytes can make it UTF-16.
-for odd in "$mark" '\0377\0376' '\0376\0377' '\0351'; do
-  cp B.ppm "$(printf '%b' "$odd.ppm")"
-  is_three_lines_of_ABB "# $odd\n$one_a\n2 $odd.ppm $odd.ppm"
-done
-for utf16 in '\0377\0376' '\0376\0377'; do
-  same "$(run "$utf16")" "compose: deck.txt isn't UTF-8 text (1)"
-  same "$("$compose" .//deck.txt out 2>&1)" "compose: .//deck.txt isn't UTF-8 text"
-  same "$(run "\n$utf16")" 'compose: line 2: expected COPIES FRONT BACK (1)'
-  same "$(run "$mark$utf16")" 'compose: line 1: expected COPIES FRONT BACK (1)'
-done
-for part_of_a_mark in '\0357\0273' '\0377' '\0376'; do
-  same "$(run "$part_of_a_mark")" 'compose: line 1: expected COPIES FRONT BACK (1)'
-done
 
 # The card is centered in a template, with an odd pixel at the right or the bottom of the stored
 # image. An upright template comes before a sideways one, wherever the options are.
@@ -275,16 +128,6 @@ for text in 5x0 0x5 5 5x4x3 -5x4 5x-4 +5x4 '' x 5x x4 5X4 ' 5x4' '5 x4' 5.0x4 26
   [ ! -e out ]
 done
 same "$(run '' template=268435456x268435456)" '0 sheets (0)'
-
-same "$(run '')" '0 sheets (0)'
-same "$("$compose" . out 2>&1)" "compose: . can't be read"
-same "$(run '1 front.ppm')" 'compose: line 1: expected COPIES FRONT BACK (1)'
-same "$(run '1x front.ppm back.ppm')" 'compose: line 1: bad number: 1x (1)'
-same "$(run '-1 front.ppm back.ppm')" 'compose: line 1: the number of copies is negative (1)'
-same "$(run '1 lost.ppm back.ppm')" "compose: line 1: lost.ppm can't be opened (1)"
-same "$(run '1 deck.txt back.ppm')" "compose: line 1: deck.txt isn't an 8-bit binary PPM file (1)"
-same "$(run '1 front.ppm square.ppm')" \
-  'compose: line 1: square.ppm is 2x2, which fits neither the card nor a template (1)'
 
 # A failure leaves no sheet, finished or not.
 same "$(run '6 front.ppm back.ppm\n1 short.ppm back.ppm')" \

@@ -58,6 +58,9 @@ is_missing() { [ ! -e "$1" ] || fail "$1 exists"; }
 # write_image FILE WIDTHxHEIGHT LETTERS
 write_image() { write "$1" "P6\n# a comment\n${2%x*} ${2#*x}\n255\n$(echo "$3" | sed 's/./&&&/g')"; }
 
+# write_dot FILE LETTER
+write_dot() { write "$1" "P6\n1 1\n255\n$2$2$2"; }
+
 # Prints the rows of a side, such as 0001-front, with . for paper and # for a mark.
 rows_of() {
   tail -n +4 "out/$1.ppm" | LC_ALL=C tr '\377\000' '.#' | sed 's/\(.\)\1\1/\1/g' |
@@ -78,4 +81,11 @@ use_tiny_cards() {
   options="sheet-width=4 sheet-height=7 card-width=2 card-height=3 $bare"
   write_image front.ppm 2x3 ABCDEF
   write_image back.ppm 2x3 abcdef
+}
+
+# A sheet is a row of four cards, each of one pixel.
+use_dots() {
+  options="sheet-width=4 sheet-height=1 card-width=1 card-height=1 $bare"
+  write_dot A.ppm A
+  write_dot B.ppm B
 }
