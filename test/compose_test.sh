@@ -44,91 +44,6 @@ in_a_row='sheet-width=4 sheet-height=1 card-width=1 card-height=1'
 image '1 1' A > A.ppm
 image '1 1' B > B.ppm
 
-# The card is centered in a template, with an odd pixel at the right or the bottom of the stored
-# image. An upright template comes before a sideways one, wherever the options are.
-small='sheet-width=4 sheet-height=3 card-width=2 card-height=1 bleed=1 flip=short-edge'
-image '4 5' ABCDEFGHIJKLMNOPQRST > big.ppm
-big='1 big.ppm big.ppm'
-has_sides() { same "$(letters out/0001-front.ppm) / $(letters out/0001-back.ppm)" "$1"; }
-same "$(run "$big" $small template=5x4)" '1 sheet (0)'
-has_sides 'CGKO BFJN AEIM / MIEA NJFB OKGC'
-for options in "$small template=5x4 template=4x5" "template=4x5 $small template=5x4"; do
-  same "$(run "$big" $options)" '1 sheet (0)'
-  has_sides 'EFGH IJKL MNOP / EFGH IJKL MNOP'
-done
-
-# A card can mix sizes, and a template can be given twice, or be the card's own size.
-image '1 2' yz > tall.ppm
-same "$(run '1 tall.ppm big.ppm' $small template=2x1 template=4x5 template=4x5)" '1 sheet (0)'
-has_sides 'yyzz yyzz yyzz / EFGH IJKL MNOP'
-
-# Own bleed that's dropped is still read, so a file has to end just where its header says.
-wide=ABCDEFGHIabcdefghi
-try_wide() {
-  image '9 2' "$1" > wide.ppm
-  run '1 wide.ppm wide.ppm' $small "$2"
-}
-same "$(try_wide $wide template=9x2)" '1 sheet (0)'
-has_sides 'CDEF CDEF cdef / CDEF CDEF cdef'
-same "$(try_wide $wide template=2x9)" '1 sheet (0)'
-has_sides 'FFff EEee DDdd / ddDD eeEE ffFF'
-for length in $(seq 17); do
-  same "$(try_wide $(echo $wide | cut -c -$length) template=9x2)" \
-    "compose: line 1: wide.ppm can't be read to its last row (1)"
-done
-same "$(try_wide ${wide}j template=9x2)" \
-  'compose: line 1: wide.ppm has more bytes than its header says (1)'
-
-# Even the widest image takes little memory. Its file is nearly all a hole, which takes no disk.
-printf 'P6\n268435456 1\n255\n' > widest.ppm
-start=$(wc -c < widest.ppm)
-printf AAABBBCCCDDD | dd of=widest.ppm bs=1 seek=$((start + 3 * (134217728 - 2))) 2> /dev/null
-printf ZZZ | dd of=widest.ppm bs=1 seek=$((start + 3 * (268435456 - 1))) 2> /dev/null
-same "$(export MOST_BYTES=65536 LD_PRELOAD=$failing_disk
-  run '1 widest.ppm widest.ppm' $small template=268435456x1)" '1 sheet (0)'
-has_sides 'ABCD ABCD ABCD / ABCD ABCD ABCD'
-rm widest.ppm
-
-# Every image that's up to 5x5 is tried against one template, as a front and as a back.
-misfit() { echo "compose: line 1: $1 is $2, which fits neither the card nor a template (1)"; }
-fitting_sizes() {
-  for size in $(for width in 1 2 3 4 5; do seq -f "${width}x%g" 5; done); do
-    image "${size%x*} ${size#*x}" "$(printf "%0$((${size%x*} * ${size#*x}))d" 0)" > any.ppm
-    result=$(run '1 any.ppm big.ppm' $small template=4x5 "$@")
-    same "$(run '1 big.ppm any.ppm' $small template=4x5 "$@")" "$result"
-    [ "$result" = '1 sheet (0)' ] && echo $size || same "$result" "$(misfit any.ppm $size)"
-  done | paste -s -d ' '
-}
-same "$(fitting_sizes)" '1x2 2x1 4x5 5x4'
-same "$(fitting_sizes template=3x1)" '1x2 1x3 2x1 3x1 4x5 5x4'
-same "$(fitting_sizes card-width=1)" '1x1 4x5'  # A square card's template is never sideways.
-
-# The front is named first, by the path that other messages use, even if the card has no copies.
-same "$(run '0 square.ppm big.ppm')" "$(misfit square.ppm 2x2)"
-same "$("$compose" ./deck.txt out $tiny 2>&1)" \
-  'compose: line 1: ./square.ppm is 2x2, which fits neither the card nor a template'
-same "$(run '-1 square.ppm big.ppm')" 'compose: line 1: the number of copies is negative (1)'
-for size in 0x0 -2x-3 268435457x3; do
-  image "${size%x*} ${size#*x}" '' > any.ppm
-  same "$(run '1 any.ppm back.ppm' template=268435456x3)" "$(misfit any.ppm $size)"
-done
-
-# A bad template is refused before the folder is made.
-for size in 1x4 5x1; do
-  for options in "template=$size $small card-height=2" "$small card-height=2 template=4x5 template=$size"; do
-    same "$(run "$big" $options)" "compose: template $size is smaller than the card (1)"
-    [ ! -e out ]
-  done
-done
-same "$(run "$big" template=1x4 $small)" 'compose: template 1x4 is smaller than the card (1)'
-same "$(run "$big" $small template=1x4)" 'compose: template 1x4 is smaller than the card (1)'
-for text in 5x0 0x5 5 5x4x3 -5x4 5x-4 +5x4 '' x 5x x4 5X4 ' 5x4' '5 x4' 5.0x4 268435457x4 5x268435457 \
-  18446744073709551621x4; do
-  same "$(run "$big" $small "template=$text")" "compose: bad template: $text (1)"
-  [ ! -e out ]
-done
-same "$(run '' template=268435456x268435456)" '0 sheets (0)'
-
 # A failure leaves no sheet, finished or not.
 same "$(run '6 front.ppm back.ppm\n1 short.ppm back.ppm')" \
   "compose: line 2: short.ppm can't be read to its last row (1)"

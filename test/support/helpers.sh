@@ -21,6 +21,14 @@ run() {
   [ ! -s "$scratch/errors" ] || errors=$(cat "$scratch/errors")
 }
 
+# run_under LIBRARIES [VARIABLE=VALUE ...] COMMAND ... preloads some of test/support/'s libraries. Each
+# one's source says what its variables do.
+run_under() {
+  libraries=$1
+  shift
+  run timeout 60 env LD_LIBRARY_PATH="$dist" LD_PRELOAD="$libraries" "$@"
+}
+
 # These check the last command that was run.
 ends_with() { same "code $code, output [$output], errors [$errors]" "code $1, output [$2], errors [$3]"; }
 gives() { ends_with 0 "$1" ''; }
@@ -41,6 +49,9 @@ compose_list() {
   rm -rf out
   compose deck.txt "$@"
 }
+
+# compose_under LIBRARIES [VARIABLE=VALUE ...] prints deck.txt to `out`.
+compose_under() { run_under "$@" "$dist/compose" deck.txt out $options; }
 
 ## Files
 
