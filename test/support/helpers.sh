@@ -34,6 +34,14 @@ ends_with() { same "code $code, output [$output], errors [$errors]" "code $1, ou
 gives() { ends_with 0 "$1" ''; }
 fails_with() { ends_with 1 '' "$1"; }
 
+# The same, but a * in the message stands for any text.
+fails_like() {
+  case $errors in
+    $1) fails_with "$errors" ;;
+    *) fails_with "$1" ;;
+  esac
+}
+
 # compose DECK [OPTION ...] prints to the folder `out`. The case's `options` come before those given.
 options=
 compose() {
@@ -53,6 +61,16 @@ compose_list() {
 # compose_under LIBRARIES [VARIABLE=VALUE ...] prints deck.txt to `out`.
 compose_under() { run_under "$@" "$dist/compose" deck.txt out $options; }
 
+# compose_piped COMMAND ... prints to a new `out`, while the command writes the list to a pipe.
+compose_piped() {
+  log "list from: $*"
+  rm -rf out slow-deck
+  mkfifo slow-deck
+  "$@" > slow-deck &
+  compose slow-deck
+  wait $! || fail "the list wasn't written to its end, and the job said: $output$errors"
+}
+
 ## Files
 
 # write FILE TEXT takes escapes such as \n and \0377.
@@ -62,6 +80,19 @@ write() {
 }
 
 is_missing() { [ ! -e "$1" ] || fail "$1 exists"; }
+
+# holds_just FOLDER NAMES takes the names in order, with spaces between them.
+holds_just() { same "$1 holds [$(LC_ALL=C ls -A "$1" 2>&1 | paste -s -d ' ')]" "$1 holds [$2]"; }
+is_empty() { holds_just "$1" ''; }
+
+# Waits for up to a minute, until a file has something in it.
+wait_for() {
+  for _ in $(seq 3000); do
+    [ -s "$1" ] && return
+    sleep 0.02
+  done
+  fail "$1 was never written"
+}
 
 ## Pictures
 # An image is gray, and each pixel's three bytes are one letter, so that a sheet can be read as text.
@@ -86,6 +117,7 @@ side_is() { same "$1: $(rows_of "$1" | paste -s -d ' ')" "$1: $2"; }
 
 bare='bleed=0 margin=0 mark-length=0'
 one_card='1 front.ppm back.ppm'
+lost_card='1 lost.ppm back.ppm'
 
 # A sheet has two strips of two cards, and a spare row.
 use_tiny_cards() {
