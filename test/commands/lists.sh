@@ -1,6 +1,5 @@
 # How compose reads its list of cards.
 
-mark='\0357\0273\0277'  # UTF-8's byte order mark.
 one_a='1 A.ppm A.ppm'
 two_b='2 B.ppm "B.ppm"'
 bad_form='expected COPIES FRONT BACK'
@@ -61,7 +60,7 @@ test_any_mix_of_endings_can_surround_a_line_with_no_card() {
 # Joining lists can put one at the start of any line, or two if a list was empty.
 test_byte_order_marks_are_ignored_at_the_start_of_a_line() {
   use_dots
-  for marks in "$mark" "$mark$mark"; do
+  for marks in "$utf8_mark" "$utf8_mark$utf8_mark"; do
     for ending in '\n' '\r\n' '\r'; do
       for no_card in '# 1 A.ppm A.ppm' ' ' ''; do
         is_three_lines_of_ABB "$marks$one_a$ending$marks$no_card$ending$marks$two_b"
@@ -73,7 +72,7 @@ test_byte_order_marks_are_ignored_at_the_start_of_a_line() {
 
 test_odd_bytes_are_kept_anywhere_else() {
   use_dots
-  for odd in "$mark" '\0377\0376' '\0376\0377' '\0351'; do
+  for odd in "$utf8_mark" '\0377\0376' '\0376\0377' '\0351'; do
     cp B.ppm "$(printf '%b' "$odd.ppm")"
     is_three_lines_of_ABB "# $odd\n$one_a\n2 $odd.ppm $odd.ppm"
   done
@@ -86,7 +85,7 @@ test_only_the_first_two_bytes_make_a_list_UTF_16() {
     run "$dist/compose" .//deck.txt out
     fails_with "compose: .//deck.txt isn't UTF-8 text"
     is_refused "\n$utf16" "line 2: $bad_form"
-    is_refused "$mark$utf16" "line 1: $bad_form"
+    is_refused "$utf8_mark$utf16" "line 1: $bad_form"
   done
   for part_of_a_mark in '\0357\0273' '\0377' '\0376'; do
     is_refused "$part_of_a_mark" "line 1: $bad_form"

@@ -73,6 +73,8 @@ compose_piped() {
 
 ## Files
 
+utf8_mark='\0357\0273\0277'  # This is UTF-8's byte order mark.
+
 # write FILE TEXT takes escapes such as \n and \0377.
 write() {
   log "write $1: $2"
