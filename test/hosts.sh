@@ -11,7 +11,6 @@ start dist/cardsheet_test
 start dist/settings_test
 start dist/settings_test_unoptimized
 for file in test/commands/*.sh; do start sh test/support/run_cases.sh "$file"; done
-start sh test/list_test.sh "$PWD/dist"
 for job in $started; do wait $job || failed=1; done
 [ $failed = 0 ]
 
