@@ -8,7 +8,8 @@ vpath %.cpp hosts/cpp test/library test/support
 
 all: dist/compose dist/sample_deck dist/cardsheet_test
 
-test-programs: all dist/settings_test dist/settings_test_unoptimized dist/enlarge dist/failing_disk.so
+test-programs: all dist/settings_test dist/settings_test_unoptimized dist/enlarge \
+  dist/failing_disk.so dist/meanwhile.so dist/scarce_memory.so dist/stopped_clock.so
 
 # The generated C goes into the archive too, so that a caller links just one file.
 dist/libcardsheet.a: $(wildcard *.stet) hosts/cpp/default_settings.awk

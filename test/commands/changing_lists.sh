@@ -53,11 +53,11 @@ test_saving_the_list_after_sheet_2_loses_no_card() {
   for edit in 1d 1p '1{h;d;};$G' '1{h;s/.*/# x/;G;}' d; do
     write_second_by "$edit"
     for how in "$save" "$save_with_old_time"; do
-      compose_first_under failing_disk.so QUIET_RENAMES=4 MEANWHILE="$how"
+      compose_first_under meanwhile.so QUIET_RENAMES=4 MEANWHILE="$how"
       cmp second.txt deck.txt
       is_usual_or_refused
     done
-    compose_first_under failing_disk.so QUIET_RENAMES=4 MEANWHILE="$rename_over"
+    compose_first_under meanwhile.so QUIET_RENAMES=4 MEANWHILE="$rename_over"
     cmp second.txt deck.txt
     is_usual
   done
@@ -110,11 +110,11 @@ test_whatever_the_change_and_whenever_it_comes_the_job_prints_its_first_list_or_
 
     # Until the folder is made, the job goes by the clock that dates files, which can take 10 ms to tick.
     at_every_read is_usual_or_refused "{ [ -d out ] || sleep 0.02; } && $save_with_old_time" \
-      failing_disk.so
+      meanwhile.so
 
     # Once it's made, the job can tell even if the list's times show nothing, and it's put back at once.
     at_every_read is_usual_or_refused "[ ! -d out ] || $save" \
-      failing_disk.so CLOCK=stopped AFTERWARD='cat first.txt > deck.txt'
+      'meanwhile.so stopped_clock.so' AFTERWARD='cat first.txt > deck.txt'
   done
 }
 
@@ -122,14 +122,14 @@ test_a_changed_line_is_not_obeyed() {
   use_three_cards
   mkfifo Z.ppm  # A job that opened this would never finish.
   write_second_by s/C/Z/
-  at_every_read is_usual_or_refused "$save" failing_disk.so
+  at_every_read is_usual_or_refused "$save" meanwhile.so
 }
 
 test_a_list_that_is_replaced_or_removed_is_still_printed() {
   use_three_cards
   write_second_by s/C/Z/
   for how in "$rename_over" 'rm deck.txt'; do
-    at_every_read is_usual "$how" failing_disk.so
+    at_every_read is_usual "$how" meanwhile.so
   done
 }
 
@@ -138,14 +138,14 @@ test_once_the_folder_is_made_a_list_whose_text_stays_is_still_printed() {
   write_second_by s/C/Z/
   for how in 'touch deck.txt' 'chmod 600 deck.txt' 'cat first.txt > deck.txt' \
     "mv deck.txt backup.txt && $save"; do
-    at_every_read is_usual "[ ! -d out ] || { $how; }" failing_disk.so
+    at_every_read is_usual "[ ! -d out ] || { $how; }" meanwhile.so
   done
 }
 
 # Sets `peak` to the most kilobytes that the job has held, by the time of its last rename.
 measure_memory() {
   rm -f peak.txt
-  compose_first_under failing_disk.so QUIET_RENAMES=5 MEANWHILE='grep VmHWM /proc/$PPID/status > peak.txt'
+  compose_first_under meanwhile.so QUIET_RENAMES=5 MEANWHILE='grep VmHWM /proc/$PPID/status > peak.txt'
   is_usual
   peak=$(tr -cd 0-9 < peak.txt)
 }

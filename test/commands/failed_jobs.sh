@@ -85,5 +85,5 @@ stop_at_every() {
 
 test_the_disk_fills_at_each_write() { stop_at_every failing_disk.so GOOD_WRITES 1; }
 test_the_disk_fills_at_each_rename() { stop_at_every failing_disk.so GOOD_RENAMES 1; }
-test_memory_runs_out_at_each_allocation() { stop_at_every failing_disk.so GOOD_ALLOCATIONS 1; }
+test_memory_runs_out_at_each_allocation() { stop_at_every scarce_memory.so GOOD_ALLOCATIONS 1; }
 test_a_kill_at_each_write() { stop_at_every failing_disk.so GOOD_WRITES 137 FAULT=kill; }

@@ -43,7 +43,7 @@ test_a_folder_that_holds_my_files_is_left_alone() {
 
 # Gives my file that name as the first image is being written, and checks that it's still mine afterward.
 is_stopped_by_my_file_at() {
-  run_under failing_disk.so QUIET_WRITES=0 MEANWHILE="echo mine > my-file && mv my-file mine/$1" \
+  run_under meanwhile.so QUIET_WRITES=0 MEANWHILE="echo mine > my-file && mv my-file mine/$1" \
     "$dist/sample_deck" mine
   fails_with "sample_deck: mine/$1 is in the way"
   echo mine | cmp - "mine/$1"

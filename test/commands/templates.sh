@@ -71,7 +71,7 @@ test_even_the_widest_image_takes_little_memory() {
   start=$(wc -c < widest.ppm)
   printf AAABBBCCCDDD | dd of=widest.ppm bs=1 seek=$((start + 3 * (134217728 - 2))) 2> /dev/null
   printf ZZZ | dd of=widest.ppm bs=1 seek=$((start + 3 * (268435456 - 1))) 2> /dev/null
-  compose_under failing_disk.so MOST_BYTES=65536
+  compose_under scarce_memory.so MOST_BYTES=65536
   gives_sides 'ABCD ABCD ABCD' 'ABCD ABCD ABCD'
 }
 
