@@ -8,6 +8,13 @@ test_a_failure_leaves_no_sheet_finished_or_not() {
   is_empty out
 }
 
+test_a_failure_after_sheet_10000_leaves_nothing() {
+  use_dots
+  compose_list '40000 A.ppm B.ppm\n1 lost.ppm B.ppm'
+  fails_with "compose: line 2: lost.ppm can't be opened"
+  is_empty out
+}
+
 test_no_kind_of_bad_line_leaves_anything_however_far_the_job_has_got() {
   use_tiny_cards
   write_image short.ppm 2x3 ABCDE

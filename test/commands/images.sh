@@ -30,6 +30,26 @@ test_red_green_and_blue_keep_their_order() {
   cmp color.ppm out/0001-front.ppm
 }
 
+test_other_kinds_of_PPM_and_an_empty_file_are_refused() {
+  use_dots
+  for text in 'P3\n1 1\n255\n65 65 65\n' 'P6\n1 1\n65535\nAAAAAA' 'P6\n1 1\n254\nAAA' ''; do
+    write A.ppm "$text"
+    compose_list '1 A.ppm B.ppm'
+    fails_with "compose: line 1: A.ppm $not_ppm"
+    is_empty out
+  done
+}
+
+test_a_first_header_can_have_leading_zeros_or_signs_or_no_space_after_P6() {
+  use_dots
+  for text in 'P6\n01 01\n0255\nAAA' 'P6\n+1 +1\n+255\nAAA' 'P61 1\n255\nAAA'; do
+    write A.ppm "$text"
+    compose_list '1 A.ppm B.ppm'
+    gives '1 sheet'
+    side_is 0001-front A...
+  done
+}
+
 test_the_lines_of_a_header_can_end_in_CR_alone() { is_printed 'P6\r# scan\r2 1\r255\rRGBrgb' RGBrgb; }
 
 # The header's last line feed would be taken for a color, and would push the others along.

@@ -10,6 +10,16 @@ test_an_empty_list_gives_no_sheets() {
   gives '0 sheets'
 }
 
+test_a_list_can_order_more_than_9999_sheets() {
+  use_dots
+  compose_list '39996 A.ppm B.ppm\n1 B.ppm A.ppm'
+  gives '10000 sheets'
+  same $(ls -A out | wc -l) 20000
+  side_is 9999-front AAAA
+  side_is 10000-front B...
+  side_is 10000-back A...
+}
+
 test_a_folder_is_not_a_list() {
   use_tiny_cards
   compose .
@@ -32,6 +42,35 @@ test_each_kind_of_bad_line_has_its_message() {
   is_refused '1 deck.txt back.ppm' "line 1: deck.txt isn't an 8-bit binary PPM file"
   is_refused '1 front.ppm square.ppm' \
     'line 1: square.ppm is 2x2, which fits neither the card nor a template'
+}
+
+test_a_backslash_escapes_the_next_character_only_in_quotes() {
+  use_dots
+  write_dot xy.ppm C
+  write_dot 'x\y.ppm' D
+  write_dot 'x"y.ppm' E
+  printf '1 %s B.ppm\n' '"x\y.ppm"' '"x\\y.ppm"' 'x\y.ppm' '"x\"y.ppm"' > deck.txt
+  compose deck.txt
+  gives_sides CDDE BBBB
+}
+
+test_a_comment_cannot_follow_a_card() {
+  use_dots
+  is_refused '1 A.ppm B.ppm # ace' "line 1: $bad_form"
+  is_empty out
+}
+
+test_a_relative_path_starts_at_the_folder_of_the_list_or_of_the_link_to_it() {
+  use_dots
+  mkdir real
+  write_dot real/A.ppm R
+  write real/deck.txt "1 A.ppm \"$PWD/B.ppm\""
+  compose real/deck.txt
+  gives_sides R... B...
+  rm -r out
+  ln -s real/deck.txt link.txt
+  compose link.txt
+  gives_sides A... B...
 }
 
 # Checks a list's cards, and that a bad line after it would have the number that an editor shows.

@@ -3,9 +3,17 @@
 no_card_fits='compose: no card fits inside the margin, with its bleed and its marks'
 bad_spacing='compose: the bleed, the gap and the margin must be from 0 to 2^28 pixels'
 
-test_the_usage_shows_a_template() {
+gives_the_usage() {
+  ends_with 2 '' "$errors"
+  same "$(echo "$errors" | head -n 1)" 'usage: compose DECK FOLDER [NAME=VALUE ...]'
+  echo "$errors" | grep -q template=825x1125 || fail 'the usage shows no template'
+}
+
+test_too_few_arguments_give_the_usage() {
   run "$dist/compose"
-  echo "$errors" | grep -q template=825x1125
+  gives_the_usage
+  run "$dist/compose" deck.txt
+  gives_the_usage
 }
 
 test_by_default_cards_are_upright_and_flip_on_the_long_edge() {
@@ -102,4 +110,45 @@ test_a_bad_shift_is_refused_after_other_bad_settings() {
     are_refused $far \
       "compose: the back's shift would move a card or its bleed into the margin, or off the sheet"
   done
+}
+
+test_the_last_of_two_options_counts() {
+  use_dots
+  compose_list '1 A.ppm B.ppm' flip=short-edge flip=long-edge bleed=-1 bleed=0
+  gives_sides A... B...
+  compose_list '1 A.ppm B.ppm' flip=long-edge flip=short-edge
+  gives_sides A... ...B
+}
+
+test_a_bad_number_is_refused_even_if_its_option_is_given_again() {
+  use_dots
+  for number in +12 9223372036854775808; do
+    compose_list '1 A.ppm B.ppm' back-shift-x=$number back-shift-x=0
+    fails_with "compose: bad number: $number"
+    is_missing out
+  done
+}
+
+# reports_first OPTIONS MESSAGE
+reports_first() {
+  compose deck.txt $1
+  fails_with "$2"
+  holds_just out notes.txt
+  same "$(cat out/notes.txt)" mine
+}
+
+test_mistakes_are_reported_in_order() {
+  use_dots
+  mkdir out
+  write out/notes.txt mine
+  reports_first 'bleed=-1 card-width=2 template=1x1 flip=over' 'compose: unknown option: flip=over'
+  reports_first 'bleed=-1 card-width=2 template=1x1' 'compose: template 1x1 is smaller than the card'
+  reports_first bleed=-1 "compose: deck.txt can't be opened"
+  write deck.txt 'bad\n'
+  reports_first bleed=-1 "$bad_spacing"
+  reports_first '' "compose: out isn't empty"
+  rm out/notes.txt
+  compose deck.txt
+  fails_with 'compose: line 1: expected COPIES FRONT BACK'
+  is_empty out
 }

@@ -14,6 +14,14 @@ holds_the_deck() {
 3165413864 2362516 front-5.ppm'
 }
 
+test_the_wrong_number_of_arguments_gives_the_usage() {
+  for arguments in '' 'a b'; do
+    run "$dist/sample_deck" $arguments
+    ends_with 2 '' 'usage: sample_deck FOLDER'
+    is_empty .
+  done
+}
+
 test_a_new_folder_is_made() {
   run "$dist/sample_deck" new/deck
   gives ''

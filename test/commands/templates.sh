@@ -9,13 +9,6 @@ use_a_card_with_bleed() {
   write_image big.ppm 4x5 ABCDEFGHIJKLMNOPQRST
 }
 
-# gives_sides FRONT BACK
-gives_sides() {
-  gives '1 sheet'
-  side_is 0001-front "$1"
-  side_is 0001-back "$2"
-}
-
 # is_misfit PATH SIZE
 is_misfit() { fails_with "compose: line 1: $1 is $2, which fits neither the card nor a template"; }
 

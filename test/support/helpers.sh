@@ -114,6 +114,13 @@ rows_of() {
 # side_is SIDE ROWS takes the rows with spaces between them.
 side_is() { same "$1: $(rows_of "$1" | paste -s -d ' ')" "$1: $2"; }
 
+# gives_sides FRONT BACK checks a job of one sheet.
+gives_sides() {
+  gives '1 sheet'
+  side_is 0001-front "$1"
+  side_is 0001-back "$2"
+}
+
 ## Jobs to start from
 # Each of these sets `options`, and writes some images.
 
