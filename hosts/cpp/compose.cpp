@@ -208,7 +208,7 @@ static void add_lines(Job &job, list::Reader &deck, const fs::path &deck_path) {
   std::string line;
   for (std::int64_t number = 1; deck.read_line(line); number++) {
     if (number == 1 && (line.starts_with("\xFF\xFE") || line.starts_with("\xFE\xFF"))) {
-      throw std::runtime_error(deck_path.string() + " isn't UTF-8 text");
+      files::fail(deck_path, "isn't UTF-8 text");
     }
     try {
       add_line(job, line, deck_path.parent_path());

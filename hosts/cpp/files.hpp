@@ -12,8 +12,14 @@
 #include <optional>
 #include <stdexcept>
 #include <string>
+#include <string_view>
 
 namespace files {
+
+// Every message about a file is its path, and then what's wrong with it.
+[[noreturn]] inline void fail(const std::string &path, std::string_view problem) {
+  throw std::runtime_error((path + ' ').append(problem));
+}
 
 // Renaming a file keeps its stamp. Writing to it, or putting another in its place, doesn't.
 struct Stamp {
@@ -61,7 +67,7 @@ inline void remove_if_unchanged(const char *path, const Stamp &stamp) {
 // Makes the folder if it isn't there.
 inline void require_empty_folder(const std::filesystem::path &folder) {
   std::filesystem::create_directories(folder);
-  if (!std::filesystem::is_empty(folder)) throw std::runtime_error(folder.string() + " isn't empty");
+  if (!std::filesystem::is_empty(folder)) fail(folder, "isn't empty");
 }
 
 // Holds what `open` returned, and closes it.
@@ -84,8 +90,8 @@ class Draft {
   explicit Draft(const std::string &path)
       : final_path_(path), path_(path + ".part"),
         file_(open(path_.c_str(), O_WRONLY | O_CREAT | O_EXCL, 0666)) {
-    if (file_.number < 0 && errno == EEXIST) throw in_the_way(path_);
-    if (file_.number < 0) throw std::runtime_error(final_path_ + " can't be created");
+    if (file_.number < 0 && errno == EEXIST) fail_as_in_the_way(path_);
+    if (file_.number < 0) fail(final_path_, "can't be created");
   }
 
   ~Draft() {
@@ -108,16 +114,14 @@ class Draft {
   }
 
   void keep() {
-    if (const auto found = stamp_at(path()); found && found != stamp()) throw in_the_way(path_);
-    if (stamp_at(final_path_.c_str())) throw in_the_way(final_path_);
+    if (const auto found = stamp_at(path()); found && found != stamp()) fail_as_in_the_way(path_);
+    if (stamp_at(final_path_.c_str())) fail_as_in_the_way(final_path_);
     std::filesystem::rename(path_, final_path_);
     is_kept_ = true;
   }
 
  private:
-  static std::runtime_error in_the_way(const std::string &path) {
-    return std::runtime_error(path + " is in the way");
-  }
+  [[noreturn]] static void fail_as_in_the_way(const std::string &path) { fail(path, "is in the way"); }
 
   std::string final_path_, path_;
   Descriptor file_;

@@ -9,7 +9,6 @@
 #include <cerrno>
 #include <cstdint>
 #include <optional>
-#include <stdexcept>
 #include <string>
 #include <string_view>
 #include <utility>
@@ -39,7 +38,7 @@ class Digest {
 class Reader {
  public:
   explicit Reader(const std::string &path) : path_(path), file_(open(path.c_str(), O_RDONLY)) {
-    if (file_.number < 0) fail("can't be opened");
+    if (file_.number < 0) files::fail(path_, "can't be opened");
     checked_ = status();
     if (!is_ordinary_file()) return;
 
@@ -106,27 +105,23 @@ class Reader {
     while (true) {
       const ssize_t count = read(file_.number, block.data(), block.size());
       if (count >= 0) return std::string_view(block.data(), count);
-      if (errno != EINTR) fail("can't be read");
+      if (errno != EINTR) files::fail(path_, "can't be read");
     }
   }
 
   off_t seek(off_t offset, int from) {
     const off_t place = lseek(file_.number, offset, from);
-    if (place < 0) fail("can't be read");
+    if (place < 0) files::fail(path_, "can't be read");
     return place;
   }
 
   struct stat status() const {
     struct stat file;
-    if (fstat(file_.number, &file) != 0) fail("can't be read");
+    if (fstat(file_.number, &file) != 0) files::fail(path_, "can't be read");
     return file;
   }
 
-  [[noreturn]] void fail(const char *problem) const {
-    throw std::runtime_error(path_ + " " + problem);
-  }
-
-  [[noreturn]] void fail_as_changed() const { fail("changed during the job"); }
+  [[noreturn]] void fail_as_changed() const { files::fail(path_, "changed during the job"); }
 
   std::string path_;
   files::Descriptor file_;

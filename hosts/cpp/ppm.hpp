@@ -6,7 +6,6 @@
 #include <filesystem>
 #include <fstream>
 #include <span>
-#include <stdexcept>
 #include <string>
 #include <vector>
 
@@ -16,21 +15,17 @@ namespace ppm {
 
 using Path = std::filesystem::path;
 
-[[noreturn]] inline void fail(const Path &path, const char *problem) {
-  throw std::runtime_error(path.string() + " " + problem);
-}
-
 class Reader {
  public:
   std::int64_t width, height;
 
   explicit Reader(const Path &path) : path_(path), file_(path, std::ios::binary) {
-    if (!file_) fail(path_, "can't be opened");
+    if (!file_) files::fail(path_, "can't be opened");
     const bool has_magic = file_.get() == 'P' && file_.get() == '6';
     width = read_number();
     height = read_number();
     if (!has_magic || read_number() != 255 || !std::isspace(file_.get())) {
-      fail(path_, "isn't an 8-bit binary PPM file");
+      files::fail(path_, "isn't an 8-bit binary PPM file");
     }
     starts_with_space_ = std::isspace(file_.peek());
   }
@@ -49,7 +44,7 @@ class Reader {
     skip_pixels(cropped_left_);
     file_.read(reinterpret_cast<char *>(bytes_.data()), bytes_.size());
     skip_pixels(cropped_right_);
-    if (!file_) fail(path_, "can't be read to its last row");
+    if (!file_) files::fail(path_, "can't be read to its last row");
     if (++rows_read_ == height) check_end();
     const unsigned char *rgb = bytes_.data();
     for (auto &pixel : row_) {
@@ -68,7 +63,7 @@ class Reader {
     rest.resize(file_.read(rest.data(), rest.size()).gcount());
     if (rest.empty() || (rest == "\n" && !starts_with_space_)) return;
     if (rest == "P6" && skip_rest_of_header()) return;
-    fail(path_, "has more bytes than its header says");
+    files::fail(path_, "has more bytes than its header says");
   }
 
   // Returns whether it was all there. Its image isn't printed, so any three numbers will do.
@@ -118,7 +113,7 @@ class Writer {
  public:
   Writer(const Path &path, std::int64_t width, std::int64_t height)
       : path_(path), draft_(path), file_(draft_.stream()) {
-    if (!file_) fail(path_, "can't be created");
+    if (!file_) files::fail(path_, "can't be created");
     file_ << "P6\n" << width << ' ' << height << "\n255\n";
     first_row_ = file_.tellp();
   }
@@ -132,14 +127,14 @@ class Writer {
       *rgb++ = static_cast<char>(pixel);
     }
     file_.seekp(first_row_ + y * std::ssize(bytes_));
-    if (!file_.write(bytes_.data(), bytes_.size())) fail(path_, "can't be written");
+    if (!file_.write(bytes_.data(), bytes_.size())) files::fail(path_, "can't be written");
   }
 
   // Writes out whatever is still buffered, and returns the finished file's stamp.
   files::Stamp close() {
     if (file_.is_open()) file_.close();
     const auto stamp = draft_.stamp();
-    if (!file_ || !stamp) fail(path_, "can't be written");
+    if (!file_ || !stamp) files::fail(path_, "can't be written");
     return *stamp;
   }
 

@@ -1,13 +1,14 @@
 // Draws a deck of poker-sized cards to try compose on. A card's two faces share a color and a number
 // of pips, and an arrow points to the top of each, so a test print shows whether the flip is right.
 #include <cstdlib>
+#include <filesystem>
 #include <iostream>
 #include <string>
 
 #include "files.hpp"
 #include "ppm.hpp"
 
-static void draw_face(const ppm::Path &path, int pips, std::uint32_t ground, std::uint32_t figure) {
+static void draw_face(const std::filesystem::path &path, int pips, std::uint32_t ground, std::uint32_t figure) {
   const int width = 750, height = 1050, pip_pitch = 90, pip_radius = 32;
   ppm::Writer file(path, width, height);
   std::vector<std::uint32_t> row(width);
@@ -27,7 +28,7 @@ static void draw_face(const ppm::Path &path, int pips, std::uint32_t ground, std
   file.keep();
 }
 
-static void draw_deck(const ppm::Path &folder) {
+static void draw_deck(const std::filesystem::path &folder) {
   files::require_empty_folder(folder);
   files::Draft draft(folder / "deck.txt");
   std::ofstream deck = draft.stream();
@@ -41,7 +42,7 @@ static void draw_deck(const ppm::Path &folder) {
     deck << pips << ' ' << front << ' ' << back << '\n';
   }
   deck.close();
-  if (!deck) ppm::fail(folder / "deck.txt", "can't be written");
+  if (!deck) files::fail(folder / "deck.txt", "can't be written");
   draft.keep();
 }
 

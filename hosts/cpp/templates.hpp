@@ -10,6 +10,7 @@
 #include <vector>
 
 #include "cardsheet.hpp"
+#include "files.hpp"
 
 namespace cardsheet {
 
@@ -44,8 +45,7 @@ class Templates {
 
     // A square face counts as upright, so one that had been turned would be printed on its side.
     if (has(turned(image)) && card_.width != card_.height) return centered(turned(card_), image);
-    throw std::runtime_error(path.string() + " is " + to_string(image) +
-                             ", which fits neither the card nor a template");
+    files::fail(path, "is " + to_string(image) + ", which fits neither the card nor a template");
   }
 
  private:
