@@ -117,12 +117,11 @@ class Job {
   void add_card(std::int64_t copies, const fs::path &front_path, const fs::path &back_path) {
     ppm::Reader front(front_path), back(back_path);
     if (copies < 0) throw Refused(cardsheet_Refusal_negative_copies);  // This comes before a size.
-    const OwnBleed front_bleed = crop_to_bleed(front_path, front);
-    const OwnBleed back_bleed = crop_to_bleed(back_path, back);
-    composer_.begin_card_with_bleed(copies, {front.width, front.height}, front_bleed,
-                                    {back.width, back.height}, back_bleed);
-    push_rows(Side::front, front);
-    push_rows(Side::back, back);
+    const Crop front_crop = crop_for(front_path, front), back_crop = crop_for(back_path, back);
+    composer_.begin_card_with_bleed(copies, front_crop.size, front_crop.own_bleed, back_crop.size,
+                                    back_crop.own_bleed);
+    push_rows(Side::front, front, front_crop);
+    push_rows(Side::back, back, back_crop);
     write_waiting_rows();
   }
 
@@ -139,17 +138,28 @@ class Job {
     files::Stamp front, back;
   };
 
-  // Returns the own bleed that's left. The library would drop the rest too, but it takes whole rows,
-  // and one row of a wide enough image is larger than a strip of cards.
-  OwnBleed crop_to_bleed(const fs::path &path, ppm::Reader &image) const {
+  // An image without its columns that are beyond the job's bleed. The library would drop those too, but
+  // it takes whole rows, and one row of a wide enough image is larger than a strip of cards.
+  struct Crop {
+    ImageSize size;
+    OwnBleed own_bleed;
+    std::int64_t skip_left, skip_right;
+  };
+
+  Crop crop_for(const fs::path &path, const ppm::Reader &image) const {
     const OwnBleed own = templates_.own_bleed(path, {image.width, image.height});
     const std::int64_t left = std::min(own.left, bleed_), right = std::min(own.right, bleed_);
-    image.crop_sides(own.left - left, own.right - right);
-    return {.left = left, .top = own.top, .right = right, .bottom = own.bottom};
+    const std::int64_t skip_left = own.left - left, skip_right = own.right - right;
+    return {.size = {image.width - skip_left - skip_right, image.height},
+            .own_bleed = {.left = left, .top = own.top, .right = right, .bottom = own.bottom},
+            .skip_left = skip_left,
+            .skip_right = skip_right};
   }
 
-  void push_rows(Side side, ppm::Reader &image) {
-    for (std::int64_t y = 0; y < image.height; y++) composer_.push_row(side, image.read_row());
+  void push_rows(Side side, ppm::Reader &image, const Crop &crop) {
+    for (std::int64_t y = 0; y < image.height; y++) {
+      composer_.push_row(side, image.read_row(crop.skip_left, crop.skip_right));
+    }
   }
 
   void write_waiting_rows() {

@@ -5,6 +5,7 @@
 #include <cstdint>
 #include <filesystem>
 #include <fstream>
+#include <optional>
 #include <span>
 #include <string>
 #include <vector>
@@ -15,35 +16,83 @@ namespace ppm {
 
 using Path = std::filesystem::path;
 
+// A file can have two kinds of header, and they're read by different rules. The image's own is read
+// loosely, since nothing else could be at the start of the file. One that follows the pixels is read
+// strictly, since it's all that tells a second image from spare bytes.
+namespace header {
+
+struct Size {
+  std::int64_t width, height;
+};
+
+inline void skip_comment(std::istream &file) {
+  for (char byte; file.get(byte);) {
+    if (byte == '\r' || byte == '\n') return;
+  }
+}
+
+// Returns whether there was any white space or comment.
+inline bool skip_separators(std::istream &file) {
+  const int first = file.peek();
+  while ((file >> std::ws).peek() == '#') skip_comment(file);
+  return first == '#' || std::isspace(first);
+}
+
+// This one can have a sign, and needs no separator before it.
+inline std::int64_t read_loose_number(std::istream &file) {
+  skip_separators(file);
+  std::int64_t number = 0;
+  file >> number;
+  return number;
+}
+
+// This one is a separator and then only digits, however many. Returns whether it was there.
+inline bool skip_strict_number(std::istream &file) {
+  if (!skip_separators(file) || !std::isdigit(file.peek())) return false;
+  while (std::isdigit(file.peek())) file.get();
+  return true;
+}
+
+// Returns none unless the file begins as an 8-bit binary PPM does. The size can be 0 or negative.
+inline std::optional<Size> read_first(std::istream &file) {
+  const bool has_magic = file.get() == 'P' && file.get() == '6';
+  const Size size{read_loose_number(file), read_loose_number(file)};
+  if (!has_magic || read_loose_number(file) != 255 || !std::isspace(file.get())) return std::nullopt;
+  return size;
+}
+
+// Starts after a second header's P6, and returns whether the rest was all there. Its image isn't
+// printed, so any three numbers will do.
+inline bool skip_rest_of_second(std::istream &file) {
+  for (int numbers = 0; numbers < 3; numbers++) {
+    if (!skip_strict_number(file)) return false;
+  }
+  return std::isspace(file.peek());
+}
+
+}  // namespace header
+
 class Reader {
  public:
-  std::int64_t width, height;
+  std::int64_t width, height;  // These are the whole image's, just as its header gives them.
 
   explicit Reader(const Path &path) : path_(path), file_(path, std::ios::binary) {
     if (!file_) files::fail(path_, "can't be opened");
-    const bool has_magic = file_.get() == 'P' && file_.get() == '6';
-    width = read_number();
-    height = read_number();
-    if (!has_magic || read_number() != 255 || !std::isspace(file_.get())) {
-      files::fail(path_, "isn't an 8-bit binary PPM file");
-    }
+    const auto size = header::read_first(file_);
+    if (!size) files::fail(path_, "isn't an 8-bit binary PPM file");
+    width = size->width;
+    height = size->height;
     starts_with_space_ = std::isspace(file_.peek());
   }
 
-  // Leaves that many pixels off each end of every row, so that they're never held.
-  void crop_sides(std::int64_t left, std::int64_t right) {
-    width -= left + right;
-    cropped_left_ += left;
-    cropped_right_ += right;
-  }
-
-  // The row lasts until the next call.
-  std::span<const std::uint32_t> read_row() {
-    bytes_.resize(3 * width);
-    row_.resize(width);
-    skip_pixels(cropped_left_);
+  // The row lasts until the next call. Pixels that are skipped at its ends are never held.
+  std::span<const std::uint32_t> read_row(std::int64_t skip_left = 0, std::int64_t skip_right = 0) {
+    const std::int64_t kept = width - skip_left - skip_right;
+    bytes_.resize(3 * kept);
+    row_.resize(kept);
+    skip_pixels(skip_left);
     file_.read(reinterpret_cast<char *>(bytes_.data()), bytes_.size());
-    skip_pixels(cropped_right_);
+    skip_pixels(skip_right);
     if (!file_) files::fail(path_, "can't be read to its last row");
     if (++rows_read_ == height) check_end();
     const unsigned char *rgb = bytes_.data();
@@ -62,17 +111,8 @@ class Reader {
     std::string rest(2, '\0');
     rest.resize(file_.read(rest.data(), rest.size()).gcount());
     if (rest.empty() || (rest == "\n" && !starts_with_space_)) return;
-    if (rest == "P6" && skip_rest_of_header()) return;
+    if (rest == "P6" && header::skip_rest_of_second(file_)) return;
     files::fail(path_, "has more bytes than its header says");
-  }
-
-  // Returns whether it was all there. Its image isn't printed, so any three numbers will do.
-  bool skip_rest_of_header() {
-    for (int numbers = 0; numbers < 3; numbers++) {
-      if (!skip_separators() || !std::isdigit(file_.peek())) return false;
-      while (std::isdigit(file_.peek())) file_.get();
-    }
-    return std::isspace(file_.peek());
   }
 
   // Unlike `read`, `ignore` doesn't count the end of the file as a failure.
@@ -80,30 +120,10 @@ class Reader {
     if (count > 0 && file_.ignore(3 * count).gcount() != 3 * count) file_.setstate(std::ios::failbit);
   }
 
-  void skip_comment() {
-    for (char byte; file_.get(byte);) {
-      if (byte == '\r' || byte == '\n') return;
-    }
-  }
-
-  // Returns whether there was any white space or comment.
-  bool skip_separators() {
-    const int first = file_.peek();
-    while ((file_ >> std::ws).peek() == '#') skip_comment();
-    return first == '#' || std::isspace(first);
-  }
-
-  std::int64_t read_number() {
-    skip_separators();
-    std::int64_t number = 0;
-    file_ >> number;
-    return number;
-  }
-
   Path path_;
   std::ifstream file_;
   bool starts_with_space_;
-  std::int64_t rows_read_ = 0, cropped_left_ = 0, cropped_right_ = 0;
+  std::int64_t rows_read_ = 0;
   std::vector<unsigned char> bytes_;
   std::vector<std::uint32_t> row_;
 };
