@@ -1,12 +1,10 @@
 // Turns a list of PPM card images into PPM print sheets. It holds only a row of each file.
 #include <algorithm>
-#include <charconv>
 #include <csignal>
 #include <cstdio>
 #include <deque>
 #include <iomanip>
 #include <iostream>
-#include <map>
 #include <sstream>
 #include <string>
 #include <string_view>
@@ -15,84 +13,13 @@
 #include "cardsheet.hpp"
 #include "files.hpp"
 #include "list.hpp"
+#include "numbers.hpp"
+#include "options.hpp"
 #include "ppm.hpp"
 #include "templates.hpp"
 
 using namespace cardsheet;
 namespace fs = std::filesystem;
-
-static const char usage[] = R"(usage: compose DECK FOLDER [NAME=VALUE ...]
-
-Each line of DECK is: COPIES FRONT.ppm BACK.ppm
-Paths start at DECK's folder, and can be in double quotes. A line that begins with # is skipped.
-The sheets go in FOLDER, which has to be new or empty.
-
-Lengths are in pixels. The defaults are for poker cards on A4, at 300 pixels an inch:
-  sheet-width=2480 sheet-height=3508 card-width=750 card-height=1050
-  bleed=24 gap=0 margin=48 mark-length=36 mark-thickness=2 mark-clearance=6
-  flip=long-edge       or short-edge
-  rotation=best-fit    or upright, or sideways
-  back-shift-x=0       moves everything on each back to the right, or left if it's negative
-  back-shift-y=0       moves it down, or up if it's negative
-
-An image is the size of the card, or that of a printer's template, with the card in its middle:
-  template=825x1125    width first, for an upright card. Give it once for each size that you use.
-)";
-
-static const Settings defaults{
-    .sheet_width = 2480,
-    .sheet_height = 3508,
-    .card_width = 750,
-    .card_height = 1050,
-    .bleed = 24,
-    .gap = 0,
-    .margin = 48,
-    .marks = {.length = 36, .thickness = 2, .clearance = 6, .color = 0x000000},
-    .paper = 0xffffff,
-    .flip = cardsheet_Flip_long_edge,
-    .rotation = cardsheet_Rotation_best_fit,
-    .back_shift_x = 0,
-    .back_shift_y = 0,
-};
-
-static std::int64_t parse_number(const std::string &text) {
-  std::int64_t number;
-  const char *end = text.data() + text.size();
-  auto [stop, error] = std::from_chars(text.data(), end, number);
-  if (error != std::errc() || stop != end) throw std::runtime_error("bad number: " + text);
-  return number;
-}
-
-static void apply_option(const std::string &option, Settings &settings,
-                         std::vector<ImageSize> &templates) {
-  const std::map<std::string, std::int64_t *> lengths{
-      {"sheet-width=", &settings.sheet_width},
-      {"sheet-height=", &settings.sheet_height},
-      {"card-width=", &settings.card_width},
-      {"card-height=", &settings.card_height},
-      {"bleed=", &settings.bleed},
-      {"gap=", &settings.gap},
-      {"margin=", &settings.margin},
-      {"mark-length=", &settings.marks.length},
-      {"mark-thickness=", &settings.marks.thickness},
-      {"mark-clearance=", &settings.marks.clearance},
-      {"back-shift-x=", &settings.back_shift_x},
-      {"back-shift-y=", &settings.back_shift_y},
-  };
-  for (const auto &[prefix, length] : lengths) {
-    if (!option.starts_with(prefix)) continue;
-    *length = parse_number(option.substr(prefix.size()));
-    return;
-  }
-
-  if (option == "flip=long-edge") settings.flip = cardsheet_Flip_long_edge;
-  else if (option == "flip=short-edge") settings.flip = cardsheet_Flip_short_edge;
-  else if (option == "rotation=best-fit") settings.rotation = cardsheet_Rotation_best_fit;
-  else if (option == "rotation=upright") settings.rotation = cardsheet_Rotation_upright;
-  else if (option == "rotation=sideways") settings.rotation = cardsheet_Rotation_sideways;
-  else if (option.starts_with("template=")) templates.push_back(parse_template(option.substr(9)));
-  else throw std::runtime_error("unknown option: " + option);
-}
 
 // A job that ends before it's finished removes the sheets that it wrote.
 class Job {
@@ -211,7 +138,7 @@ static void add_line(Job &job, const std::string &line, const fs::path &folder) 
   if (!(words >> std::quoted(front) >> std::quoted(back)) || words >> extra) {
     throw std::runtime_error("expected COPIES FRONT BACK");
   }
-  job.add_card(parse_number(copies), folder / front, folder / back);
+  job.add_card(numbers::parse(copies), folder / front, folder / back);
 }
 
 static void add_lines(Job &job, list::Reader &deck, const fs::path &deck_path) {
@@ -230,10 +157,9 @@ static void add_lines(Job &job, list::Reader &deck, const fs::path &deck_path) {
 
 // Returns the number of sheets. Nothing may be printed until this has closed its files, since one of
 // them may have taken the descriptor of a standard stream that was closed.
-static std::int64_t compose(const fs::path &deck_path, const fs::path &folder,
-                            const Settings &settings, const Templates &templates) {
+static std::int64_t compose(const fs::path &deck_path, const fs::path &folder, const Options &options) {
   list::Reader deck(deck_path);
-  Job job(settings, templates, folder);
+  Job job(options.settings, options.templates, folder);
   try {
     add_lines(job, deck, deck_path);
   } catch (...) {
@@ -251,11 +177,7 @@ int main(int argc, char **argv) {
   }
 
   try {
-    Settings settings = defaults;
-    std::vector<ImageSize> templates;
-    for (int i = 3; i < argc; i++) apply_option(argv[i], settings, templates);
-    const ImageSize card{settings.card_width, settings.card_height};
-    const std::int64_t sheets = compose(argv[1], argv[2], settings, Templates(card, templates));
+    const std::int64_t sheets = compose(argv[1], argv[2], parse_options({argv + 3, argv + argc}));
     std::cout << sheets << (sheets == 1 ? " sheet\n" : " sheets\n");
   } catch (const std::exception &error) {
     std::cerr << "compose: " << error.what() << '\n';

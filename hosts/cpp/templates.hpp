@@ -2,7 +2,6 @@
 #pragma once
 
 #include <algorithm>
-#include <charconv>
 #include <filesystem>
 #include <stdexcept>
 #include <string>
@@ -11,19 +10,16 @@
 
 #include "cardsheet.hpp"
 #include "files.hpp"
+#include "numbers.hpp"
 
 namespace cardsheet {
 
 // Reads a size such as 825x1125.
 inline ImageSize parse_template(const std::string &text) {
   auto side = [&](std::string_view digits) {
-    std::int64_t length;
-    const char *end = digits.data() + digits.size();
-    auto [stop, error] = std::from_chars(digits.data(), end, length);
-    if (error != std::errc() || stop != end || length < 1 || length > 1 << 28) {
-      throw std::runtime_error("bad template: " + text);
-    }
-    return length;
+    const auto length = numbers::try_parse(digits);
+    if (!length || *length < 1 || *length > 1 << 28) throw std::runtime_error("bad template: " + text);
+    return *length;
   };
   const std::size_t x = text.find('x');
   return {side(text.substr(0, x)), side(x == text.npos ? "" : text.substr(x + 1))};
