@@ -3,17 +3,13 @@
 #include <csignal>
 #include <cstdio>
 #include <deque>
-#include <iomanip>
 #include <iostream>
-#include <sstream>
 #include <string>
-#include <string_view>
 #include <vector>
 
 #include "cardsheet.hpp"
 #include "files.hpp"
 #include "list.hpp"
-#include "numbers.hpp"
 #include "options.hpp"
 #include "ppm.hpp"
 #include "templates.hpp"
@@ -41,12 +37,12 @@ class Job {
     }
   }
 
-  void add_card(std::int64_t copies, const fs::path &front_path, const fs::path &back_path) {
-    ppm::Reader front(front_path), back(back_path);
-    if (copies < 0) throw Refused(cardsheet_Refusal_negative_copies);  // This comes before a size.
-    const Crop front_crop = crop_for(front_path, front), back_crop = crop_for(back_path, back);
-    composer_.begin_card_with_bleed(copies, front_crop.size, front_crop.own_bleed, back_crop.size,
-                                    back_crop.own_bleed);
+  void add_card(const list::Order &order) {
+    ppm::Reader front(order.front), back(order.back);
+    if (order.copies < 0) throw Refused(cardsheet_Refusal_negative_copies);  // This comes before a size.
+    const Crop front_crop = crop_for(order.front, front), back_crop = crop_for(order.back, back);
+    composer_.begin_card_with_bleed(order.copies, front_crop.size, front_crop.own_bleed,
+                                    back_crop.size, back_crop.own_bleed);
     push_rows(Side::front, front, front_crop);
     push_rows(Side::back, back, back_crop);
     write_waiting_rows();
@@ -124,48 +120,12 @@ class Job {
   bool is_finished_ = false;
 };
 
-// A line has several if lists were joined, and one of them held nothing but its mark.
-static std::string without_byte_order_marks(std::string_view line) {
-  const std::string_view mark = "\xEF\xBB\xBF";
-  while (line.starts_with(mark)) line.remove_prefix(mark.size());
-  return std::string(line);
-}
-
-static void add_line(Job &job, const std::string &line, const fs::path &folder) {
-  std::istringstream words(without_byte_order_marks(line));
-  std::string copies, front, back, extra;
-  if (!(words >> copies) || copies.starts_with('#')) return;
-  if (!(words >> std::quoted(front) >> std::quoted(back)) || words >> extra) {
-    throw std::runtime_error("expected COPIES FRONT BACK");
-  }
-  job.add_card(numbers::parse(copies), folder / front, folder / back);
-}
-
-static void add_lines(Job &job, list::Reader &deck, const fs::path &deck_path) {
-  std::string line;
-  for (std::int64_t number = 1; deck.read_line(line); number++) {
-    if (number == 1 && (line.starts_with("\xFF\xFE") || line.starts_with("\xFE\xFF"))) {
-      files::fail(deck_path, "isn't UTF-8 text");
-    }
-    try {
-      add_line(job, line, deck_path.parent_path());
-    } catch (const std::runtime_error &error) {
-      throw std::runtime_error("line " + std::to_string(number) + ": " + error.what());
-    }
-  }
-}
-
 // Returns the number of sheets. Nothing may be printed until this has closed its files, since one of
 // them may have taken the descriptor of a standard stream that was closed.
 static std::int64_t compose(const fs::path &deck_path, const fs::path &folder, const Options &options) {
   list::Reader deck(deck_path);
   Job job(options.settings, options.templates, folder);
-  try {
-    add_lines(job, deck, deck_path);
-  } catch (...) {
-    deck.check_unchanged();  // A change may be what made the line bad.
-    throw;
-  }
+  deck.for_each_order([&](const list::Order &order) { job.add_card(order); });
   return job.finish();
 }
 

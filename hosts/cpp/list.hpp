@@ -1,52 +1,47 @@
-// Reads the user's list of cards a line at a time, and notices if it changes meanwhile.
+// Reads the user's list of cards. Everything about its format is here.
 #pragma once
 
-#include <fcntl.h>
-#include <sys/stat.h>
-#include <unistd.h>
-
-#include <array>
-#include <cerrno>
 #include <cstdint>
+#include <filesystem>
+#include <iomanip>
 #include <optional>
+#include <sstream>
+#include <stdexcept>
 #include <string>
 #include <string_view>
 #include <utility>
 
 #include "files.hpp"
+#include "numbers.hpp"
+#include "watched_file.hpp"
 
 namespace list {
 
-// Any one changed byte gives a different digest. Other changes do too, but for about one in 2^64.
-class Digest {
+struct Order {
+  std::int64_t copies;
+  std::filesystem::path front, back;
+};
+
+class Reader {
  public:
-  void add(std::string_view bytes) {
-    for (const unsigned char byte : bytes) {
-      state_ = (state_ + byte + 1) * 0x9e3779b97f4a7c15;
-      state_ ^= state_ >> 32;
+  explicit Reader(const std::filesystem::path &path)
+      : path_(path), folder_(path.parent_path()), file_(path) {}
+
+  // Calls `take` with each order, as soon as its line has come. If the line is bad or `take` fails, the
+  // error gets the line's number. But a change to the list is reported instead, as it may be the cause.
+  void for_each_order(auto take) {
+    try {
+      for (std::string line; read_line(line);) {
+        if (++line_number_ == 1 && has_utf16_mark(line)) files::fail(path_, "isn't UTF-8 text");
+        take_line(line, take);
+      }
+    } catch (...) {
+      file_.check_unchanged();
+      throw;
     }
   }
 
-  bool operator==(const Digest &) const = default;
-
  private:
-  std::uint64_t state_ = 0;
-};
-
-// An ordinary file is read through once as it's opened, for its digest. The reader then throws rather
-// than come to the end of any other text. A pipe is just read as it comes.
-class Reader {
- public:
-  explicit Reader(const std::string &path) : path_(path), file_(open(path.c_str(), O_RDONLY)) {
-    if (file_.number < 0) files::fail(path_, "can't be opened");
-    checked_ = status();
-    if (!is_ordinary_file()) return;
-
-    // There's no digest to compare this one with, so only the file's status can vouch for it.
-    const Digest first = digest_of_file();
-    if (!files::may_have_been_written(checked_, status())) original_ = first;
-  }
-
   // Returns false at the end of the list. A line ends at LF, at CR LF or at CR alone. This never
   // waits for more than its first ending byte, since a pipe may have no more to give yet.
   bool read_line(std::string &line) {
@@ -62,76 +57,46 @@ class Reader {
     return !line.empty();
   }
 
-  // For a caller that stops early. This throws unless the lines so far were the original ones.
-  void check_unchanged() {
-    while (is_ordinary_file() && next_block()) {}
-  }
-
- private:
-  using Block = std::array<char, 8192>;
-
-  bool is_ordinary_file() const { return S_ISREG(checked_.st_mode); }
-
   bool next_block() {
-    if (is_at_end_) return false;
-    unused_ = read_into(block_);
-    is_at_end_ = unused_.empty();
-    if (is_ordinary_file()) check_block();
-    return !is_at_end_;
+    unused_ = file_.next_block();
+    return !unused_.empty();
   }
 
-  void check_block() {
-    so_far_.add(unused_);
-    if (is_at_end_) {
-      if (so_far_ != original_) fail_as_changed();
-    } else if (const auto now = status(); files::may_have_been_written(checked_, now)) {
-      // This would show at the end anyway, but a garbled line might order enough to fill the disk.
-      if (digest_of_file() != original_) fail_as_changed();
-      checked_ = now;
+  void take_line(std::string_view line, auto take) const {
+    try {
+      if (const auto order = parse(line)) take(*order);
+    } catch (const std::runtime_error &error) {
+      throw std::runtime_error("line " + std::to_string(line_number_) + ": " + error.what());
     }
   }
 
-  Digest digest_of_file() {
-    const off_t place = seek(0, SEEK_CUR);
-    seek(0, SEEK_SET);
-    Digest digest;
-    Block block;
-    for (auto bytes = read_into(block); !bytes.empty(); bytes = read_into(block)) digest.add(bytes);
-    seek(place, SEEK_SET);
-    return digest;
-  }
-
-  std::string_view read_into(Block &block) {
-    while (true) {
-      const ssize_t count = read(file_.number, block.data(), block.size());
-      if (count >= 0) return std::string_view(block.data(), count);
-      if (errno != EINTR) files::fail(path_, "can't be read");
+  // Returns none for a comment or a blank line.
+  std::optional<Order> parse(std::string_view line) const {
+    std::istringstream words(without_utf8_marks(line));
+    std::string copies, front, back, extra;
+    if (!(words >> copies) || copies.starts_with('#')) return std::nullopt;
+    if (!(words >> std::quoted(front) >> std::quoted(back)) || words >> extra) {
+      throw std::runtime_error("expected COPIES FRONT BACK");
     }
+    return Order{numbers::parse(copies), folder_ / front, folder_ / back};
   }
 
-  off_t seek(off_t offset, int from) {
-    const off_t place = lseek(file_.number, offset, from);
-    if (place < 0) files::fail(path_, "can't be read");
-    return place;
+  // A line has several byte order marks if lists were joined, and one of them held nothing but its mark.
+  static std::string without_utf8_marks(std::string_view line) {
+    const std::string_view mark = "\xEF\xBB\xBF";
+    while (line.starts_with(mark)) line.remove_prefix(mark.size());
+    return std::string(line);
   }
 
-  struct stat status() const {
-    struct stat file;
-    if (fstat(file_.number, &file) != 0) files::fail(path_, "can't be read");
-    return file;
+  static bool has_utf16_mark(std::string_view line) {
+    return line.starts_with("\xFF\xFE") || line.starts_with("\xFE\xFF");
   }
 
-  [[noreturn]] void fail_as_changed() const { files::fail(path_, "changed during the job"); }
-
-  std::string path_;
-  files::Descriptor file_;
-  std::optional<Digest> original_;  // If the file changed too soon to have one, no text matches it.
-  struct stat checked_;             // The file's status when it last had that digest.
-  Digest so_far_;                   // This is of every block that lines have come from.
-  Block block_;
-  std::string_view unused_;         // The part of that block that's in no line yet.
+  std::filesystem::path path_, folder_;
+  files::WatchedFile file_;
+  std::string_view unused_;  // The part of the file's last block that's in no line yet.
   char last_byte_ = 0;
-  bool is_at_end_ = false;
+  std::int64_t line_number_ = 0;
 };
 
 }  // namespace list
