@@ -1,41 +1,29 @@
 // Turns a list of PPM card images into PPM print sheets. It holds only a row of each file.
 #include <algorithm>
 #include <csignal>
-#include <cstdio>
-#include <deque>
+#include <cstdint>
+#include <filesystem>
 #include <iostream>
-#include <string>
 #include <vector>
 
 #include "cardsheet.hpp"
-#include "files.hpp"
 #include "list.hpp"
 #include "options.hpp"
 #include "ppm.hpp"
+#include "sheet_folder.hpp"
 #include "templates.hpp"
 
 using namespace cardsheet;
 namespace fs = std::filesystem;
 
-// A job that ends before it's finished removes the sheets that it wrote.
+// Feeds cards to the library, and passes on the rows that come out. A job that ends before it's finished
+// leaves no sheets.
 class Job {
  public:
   Job(const Settings &settings, const Templates &templates, const fs::path &folder)
-      : composer_(settings), templates_(templates), folder_(folder / ""),
-        height_(settings.sheet_height), bleed_(settings.bleed), front_row_(settings.sheet_width),
-        back_row_(settings.sheet_width) {
-    // Sheets that were left by a longer job would be printed along with these.
-    files::require_empty_folder(folder);
-  }
-
-  // The writers remove the sheet that's under way.
-  ~Job() {
-    if (is_finished_) return;
-    for (std::int64_t sheet = 0; sheet < std::ssize(sheets_); sheet++) {
-      files::remove_if_unchanged(sheet_path(sheet, "front"), sheets_[sheet].front);
-      files::remove_if_unchanged(sheet_path(sheet, "back"), sheets_[sheet].back);
-    }
-  }
+      : composer_(settings), templates_(templates), bleed_(settings.bleed),
+        front_row_(settings.sheet_width), back_row_(settings.sheet_width),
+        folder_(folder, {settings.sheet_width, settings.sheet_height}) {}
 
   void add_card(const list::Order &order) {
     ppm::Reader front(order.front), back(order.back);
@@ -52,15 +40,11 @@ class Job {
   std::int64_t finish() {
     composer_.flush();
     write_waiting_rows();
-    is_finished_ = true;
-    return std::ssize(sheets_);
+    folder_.keep();
+    return folder_.sheet_count();
   }
 
  private:
-  struct SheetStamps {
-    files::Stamp front, back;
-  };
-
   // An image without its columns that are beyond the job's bleed. The library would drop those too, but
   // it takes whole rows, and one row of a wide enough image is larger than a strip of cards.
   struct Crop {
@@ -87,37 +71,15 @@ class Job {
 
   void write_waiting_rows() {
     while (auto place = composer_.next_rows(front_row_, back_row_)) {
-      if (place->front_y == 0) {
-        front_.emplace(sheet_path(place->sheet, "front"), front_row_.size(), height_);
-        back_.emplace(sheet_path(place->sheet, "back"), back_row_.size(), height_);
-      }
-      front_->write_row(place->front_y, front_row_);
-      back_->write_row(place->back_y, back_row_);
-      if (place->front_y == height_ - 1) {
-        // Neither side is kept until both are written, and ~Job knows of them.
-        sheets_.push_back({front_->close(), back_->close()});
-        front_->keep();
-        back_->keep();
-      }
+      folder_.write_rows(*place, front_row_, back_row_);
     }
   }
 
-  // The path lasts until the next call. Its room is reused, so ~Job works when memory has run out.
-  const char *sheet_path(std::int64_t sheet, const char *side) {
-    char name[32];
-    std::snprintf(name, sizeof name, "%04lld-%s.ppm", sheet + 1LL, side);
-    return sheet_path_.assign(folder_).append(name).c_str();
-  }
-
-  Composer composer_;  // This comes first, since it checks the width that the rows are given.
+  Composer composer_;  // This comes first, so that bad settings get no rows and no folder.
   Templates templates_;
-  std::string folder_;  // This ends in a slash.
-  std::string sheet_path_;
-  std::int64_t height_, bleed_;
+  std::int64_t bleed_;
   std::vector<Pixel> front_row_, back_row_;
-  std::optional<ppm::Writer> front_, back_;
-  std::deque<SheetStamps> sheets_;
-  bool is_finished_ = false;
+  SheetFolder folder_;
 };
 
 // Returns the number of sheets. Nothing may be printed until this has closed its files, since one of
