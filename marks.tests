@@ -1,4 +1,5 @@
 import ./layout { Marks, Settings }
+import ./tests/pictures { letters }
 
 const two_cards = Settings {
   sheet_width: 21,
@@ -16,7 +17,7 @@ fn picture(settings: Settings) -> List<Text> {
   var row = List.filled(settings.sheet_width, Pixel(0))
   List.filled_by(settings.sheet_height, y => {
     paint_row(layout, y, edit row)
-    row.map(pixel => u8(pixel)).utf8_lossy()
+    letters(row)
   })
 }
 

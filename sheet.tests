@@ -1,10 +1,11 @@
 import ./face { Builder, Shape }
 import ./layout { Flip, Settings }
+import ./tests/pictures { letters, pixels }
 
 fn face_of(top: Str, bottom: Str, is_mirrored: Bool) -> Face {
   two = Span.of(2, 0, 0) else panic("it has no own bleed")
   var builder = Builder(Shape { across: two, down: two, turn: :straight }, 0, is_mirrored)
-  for line in [top, bottom] { builder.add_row(line.bytes.map(byte => Pixel(byte))) }
+  for line in [top, bottom] { builder.add_row(pixels(line)) }
   builder.face
 }
 
@@ -26,8 +27,8 @@ fn picture(flip: Flip) -> List<Text> {
   var fronts = List<Text>(), backs: List<Text> = List.filled(5, "")
   for y in 0..5 {
     paint_rows(layout, [card], 0, y, edit front, edit back)
-    fronts.push(front.map(pixel => u8(pixel)).utf8_lossy())
-    backs[row_behind(layout, y)] = back.map(pixel => u8(pixel)).utf8_lossy()
+    fronts.push(letters(front))
+    backs[row_behind(layout, y)] = letters(back)
   }
 
   List.filled_by(5, y => "{fronts[y]} {backs[y]}")

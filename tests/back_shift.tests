@@ -3,7 +3,7 @@
 import ../bleed { OwnBleed }
 import ../cardsheet { Composer }
 import ../layout { Flip, Marks, Pixel, Settings }
-import ./pictures { collect, job, printed, push, size_of }
+import ./pictures { RowPair, collect_rows, job, order, printed, sides }
 
 fn shifted(settings: Settings, across: Int, down: Int) -> Settings {
   Settings { ..settings, back_shift_x: across, back_shift_y: down }
@@ -13,16 +13,9 @@ fn one_card(settings: Settings) -> (Text, Text) {
   printed(settings, "AB/CD", OwnBleed {}, "ab/cd", OwnBleed {})
 }
 
-// Orders a card whose back is its front in small letters.
-fn order(edit composer: Composer, copies: Int, front: Str) {
-  composer.begin_card(copies, size_of(front), size_of(front))
-  push(edit composer, :front, front)
-  push(edit composer, :back, front.lower_ascii())
-}
-
-fn side_by_side(sides: (Text, Text)) -> List<Text> {
-  (fronts, backs) = (sides.0.split('/').list(), sides.1.split('/').list())
-  List.filled_by(fronts.size, y => "{fronts[y]} {backs[y]}")
+fn side_by_side(images: [Text]) -> List<Text> {
+  columns = images.map(image => image.split('/').list())
+  List.filled_by(columns[0].size, y => columns.map(lines => lines[y]).join(" "))
 }
 
 const small = job((6, 6), (2, 2), 1)
@@ -51,18 +44,16 @@ test "the shift doesn't turn with the cards" {
 test "every sheet's back moves by the same amount" {
   settings = shifted(job((8, 8), (1, 1), 1), -1, 1)
   var composer = Composer(settings)
-  var fronts: List<Text> = List.filled(16, ""), backs = copy fronts
-  var front = [Pixel(0); 8], back = [Pixel(0); 8]
+  var rows = List<RowPair>()
   for (letter, copies) in [("A", 1), ("B", 2), ("C", 1), ("D", 1)] {
     order(edit composer, copies, letter)
     if letter == "D" { composer.flush() }
-    while composer.next_rows(edit front, edit back) is some(place) {
-      fronts[8 * place.sheet + place.front_y] = front.map(pixel => u8(pixel)).utf8_lossy()
-      backs[8 * place.sheet + place.back_y] = back.map(pixel => u8(pixel)).utf8_lossy()
-    }
+    rows.append(collect_rows(edit composer, settings))
   }
 
-  expect List.filled_by(8, y => "{fronts[y]} {backs[y]} {fronts[8 + y]} {backs[8 + y]}") == [
+  expect rows.map(row => row.place.sheet) == List.filled(8, 0) + List.filled(8, 1)
+  (first, second) = (sides(rows[..8]), sides(rows[8..]))
+  expect side_by_side([first.0, first.1, second.0, second.1]) == [
     "........ ........ ........ ........",
     ".AAABBB. ........ .DDD.... ........",
     ".AAABBB. bbbaaa.. .DDD.... ...ddd..",
@@ -76,7 +67,8 @@ test "every sheet's back moves by the same amount" {
 
 test "marks move too, and lose what enters the margin" {
   settings = Settings { ..job((12, 12), (2, 2), 1), margin: 1, marks: thin_marks }
-  expect side_by_side(one_card(shifted(settings, 1, -2))) == [
+  (front, back) = one_card(shifted(settings, 1, -2))
+  expect side_by_side([front, back]) == [
     "............ ............",
     "....#..#.... ............",
     "....#..#.... ..##.aabb.#.",
@@ -94,7 +86,8 @@ test "marks move too, and lose what enters the margin" {
 
 test "a mark that leaves the sheet doesn't come back at the other edge" {
   settings = Settings { ..job((10, 10), (2, 2), 1), marks: thin_marks }
-  expect side_by_side(one_card(shifted(settings, -1, 3))) == [
+  (front, back) = one_card(shifted(settings, -1, 3))
+  expect side_by_side([front, back]) == [
     "...#..#... ..........",
     "...#..#... ..........",
     ".......... ..........",
@@ -119,7 +112,5 @@ test "a back's rows keep their direction, and go on from the other end of the sh
   )
   var composer = Composer(shifted(Settings { ..small, flip }, 0, down))
   order(edit composer, 1, "AB/CD")
-  var front = [Pixel(0); 6], back = [Pixel(0); 6], places = List<Int>()
-  while composer.next_rows(edit front, edit back) is some(place) { places.push(place.back_y) }
-  expect places == expected
+  expect collect_rows(edit composer, small).map(row => row.place.back_y) == expected
 }

@@ -1,9 +1,13 @@
 // Runs small jobs on pictures, which have a letter for each pixel, and a / between their rows.
 
 import ../bleed { OwnBleed }
-import ../cardsheet { Composer, ImageSize }
+import ../cardsheet { Composer, ImageSize, RowPlace }
 import ../layout { Pixel, Settings }
 import ../sheet { Side }
+
+pub fn pixels(line: Str) -> List<Pixel> { line.bytes.map(letter => Pixel(letter)) }
+
+pub fn letters(row: [Pixel]) -> Text { row.map(pixel => u8(pixel)).utf8_lossy() }
 
 pub fn job(sheet: (Int, Int), card: (Int, Int), bleed: Int) -> Settings {
   Settings {
@@ -22,21 +26,42 @@ pub fn size_of(picture: Str) -> ImageSize {
 }
 
 pub fn push(edit composer: Composer, side: Side, picture: Str) {
-  for row in picture.split('/') {
-    composer.push_row(side, row.bytes.map(letter => Pixel(letter)))
-  }
+  for line in picture.split('/') { composer.push_row(side, pixels(line)) }
 }
 
-// Returns the front and the back of the rows that are waiting.
-pub fn collect(edit composer: Composer, settings: Settings) -> (Text, Text) {
+// Orders a card whose back is its front in small letters.
+pub fn order(edit composer: Composer, copies: Int, front: Str) {
+  composer.begin_card(copies, size_of(front), size_of(front))
+  push(edit composer, :front, front)
+  push(edit composer, :back, front.lower_ascii())
+}
+
+pub data RowPair { place: RowPlace, front: Text, back: Text }
+
+// Collects the rows that are waiting, in the order that they come.
+pub fn collect_rows(edit composer: Composer, settings: Settings) -> List<RowPair> {
   var front = List.filled(settings.sheet_width, Pixel(0)), back = copy front
-  var fronts = List<Text>(), backs = List<(Int, Text)>()
+  var rows = List<RowPair>()
   while composer.next_rows(edit front, edit back) is some(place) {
-    fronts.push(front.map(pixel => u8(pixel)).utf8_lossy())
-    backs.push((place.back_y, back.map(pixel => u8(pixel)).utf8_lossy()))
+    rows.push(RowPair { place, front: letters(front), back: letters(back) })
   }
 
-  (fronts.join("/"), backs.sorted().map(row => row.1).join("/"))
+  rows
+}
+
+// Returns the pictures of the front and the back that one sheet's rows make.
+pub fn sides(rows: [RowPair]) -> (Text, Text) {
+  var backs: List<Text> = List.filled(rows.size, "")
+  for y, row in rows {
+    expect row.place.front_y == y
+    backs[row.place.back_y] = row.back
+  }
+
+  (rows.map(row => row.front).join("/"), backs.join("/"))
+}
+
+pub fn collect(edit composer: Composer, settings: Settings) -> (Text, Text) {
+  sides(collect_rows(edit composer, settings))
 }
 
 pub fn printed(
