@@ -2,31 +2,14 @@
 #include "cardsheet.hpp"
 
 #include <algorithm>
-#include <cstdio>
 #include <cstdlib>
-#include <string>
 #include <vector>
 
+#include "expect.hpp"
+#include "limited_job.hpp"
+#include "pictures.hpp"
+
 using namespace cardsheet;
-using Lines = std::vector<std::string>;
-
-#define EXPECT(...) expect((__VA_ARGS__), __LINE__, #__VA_ARGS__)
-
-static void expect(bool holds, int line, const char *text) {
-  if (holds) return;
-  std::fprintf(stderr, "%s:%d: failed: %s\n", __FILE__, line, text);
-  std::exit(1);
-}
-
-template <class Error>
-static std::optional<Error> thrown_by(auto call) {
-  try {
-    call();
-  } catch (const Error &error) {
-    return error;
-  }
-  return std::nullopt;
-}
 
 static Settings settings_for(ImageSize sheet, ImageSize card) {
   Settings settings{};
@@ -43,21 +26,15 @@ static void rows_say_where_they_belong() {
   settings.flip = cardsheet_Flip_short_edge;
   Composer composer(settings);
   composer.begin_card(3, {2, 2}, {2, 2});
-  composer.push_row(Side::front, std::vector<Pixel>{'A', 'B'});
-  composer.push_row(Side::back, std::vector<Pixel>{'a', 'b'});
-  composer.push_row(Side::back, std::vector<Pixel>{'c', 'd'});
-  composer.push_row(Side::front, std::vector<Pixel>{'C', 'D'});
+  push(composer, Side::front, "AB");
+  push(composer, Side::back, "ab");
+  push(composer, Side::back, "cd");
+  push(composer, Side::front, "CD");
   composer.flush();
 
-  Lines fronts(5), backs(5);
-  std::vector<Pixel> front(4), back(4);
-  while (auto place = composer.next_rows(front, back)) {
-    EXPECT(place->sheet == 0);
-    fronts.at(place->front_y).append(front.begin(), front.end());
-    backs.at(place->back_y).append(back.begin(), back.end());
-  }
-  EXPECT(fronts == Lines{"ABAB", "CDCD", "AB..", "CD..", "...."});
-  EXPECT(backs == Lines{"....", "dc..", "ba..", "dcdc", "baba"});
+  const Sheet sheet = collect_sheet(composer, settings);
+  EXPECT(sheet.front == "ABAB/CDCD/AB../CD../....");
+  EXPECT(sheet.back == "..../dc../ba../dcdc/baba");
 }
 
 // Each face has different lengths, so that none can be taken for another.
@@ -71,20 +48,12 @@ static void own_bleed_is_left_top_right_and_bottom() {
   EXPECT(refused && refused->reason == cardsheet_Refusal_wrong_face_size);
 
   composer.begin_card_with_bleed(1, {6, 3}, {3, 0, 1, 1}, {6, 3}, {0, 1, 4, 0});
-  auto push = [&](Side side, const Lines &rows) {
-    for (const auto &row : rows) composer.push_row(side, std::vector<Pixel>(row.begin(), row.end()));
-  };
-  push(Side::front, {"ABCDEF", "GHIJKL", "MNOPQR"});
-  push(Side::back, {"abcdef", "ghijkl", "mnopqr"});
+  push(composer, Side::front, "ABCDEF/GHIJKL/MNOPQR");
+  push(composer, Side::back, "abcdef/ghijkl/mnopqr");
 
-  Lines fronts, backs;
-  std::vector<Pixel> front(6), back(6);
-  while (composer.next_rows(front, back)) {
-    fronts.emplace_back(front.begin(), front.end());
-    backs.emplace_back(back.begin(), back.end());
-  }
-  EXPECT(fronts == Lines{"BCDEFF", "BCDEFF", "BCDEFF", "HIJKLL", "NOPQRR", "NOPQRR"});
-  EXPECT(backs == Lines{"aaabcd", "aaabcd", "ggghij", "mmmnop", "mmmnop", "mmmnop"});
+  const Sheet sheet = collect_sheet(composer, settings);
+  EXPECT(sheet.front == "BCDEFF/BCDEFF/BCDEFF/HIJKLL/NOPQRR/NOPQRR");
+  EXPECT(sheet.back == "aaabcd/aaabcd/ggghij/mmmnop/mmmnop/mmmnop");
 }
 
 static void failures_become_exceptions() {
@@ -106,8 +75,8 @@ static void failures_become_exceptions() {
 static void overlapping_rows_do_not_lose_the_job() {
   Composer composer(settings_for({2, 1}, {1, 1}));
   composer.begin_card(1, {1, 1}, {1, 1});
-  composer.push_row(Side::front, std::vector<Pixel>{'A'});
-  composer.push_row(Side::back, std::vector<Pixel>{'a'});
+  push(composer, Side::front, "A");
+  push(composer, Side::back, "a");
   composer.flush();
 
   std::vector<Pixel> both(4);
@@ -124,15 +93,15 @@ static void overlapping_rows_do_not_lose_the_job() {
 }
 
 static void a_bad_side_does_not_lose_the_job() {
-  Composer composer(settings_for({1, 1}, {1, 1}));
+  const Settings settings = settings_for({1, 1}, {1, 1});
+  Composer composer(settings);
   composer.begin_card(1, {1, 1}, {1, 1});
-  composer.push_row(Side::front, std::vector<Pixel>{'A'});
-  auto push = [&] { composer.push_row(Side{2}, std::vector<Pixel>{'X'}); };
-  EXPECT(thrown_by<std::invalid_argument>(push).has_value());
-  composer.push_row(Side::back, std::vector<Pixel>{'a'});
+  push(composer, Side::front, "A");
+  EXPECT(thrown_by<std::invalid_argument>([&] { push(composer, Side{2}, "X"); }).has_value());
+  push(composer, Side::back, "a");
 
-  std::vector<Pixel> front(1), back(1);
-  EXPECT(composer.next_rows(front, back).has_value() && front[0] == 'A' && back[0] == 'a');
+  const Sheet sheet = collect_sheet(composer, settings);
+  EXPECT(sheet.front == "A" && sheet.back == "a");
 }
 
 // Tries every byte as a value that has only a few names. Any other exception ends the tests.
@@ -159,7 +128,7 @@ static void a_value_with_no_name_is_an_invalid_argument() {
   expect_only_named_values(2, [&](std::uint8_t side) {
     composer.cancel_card();
     composer.begin_card(1, {1, 1}, {1, 1});
-    composer.push_row(Side{side}, std::vector<Pixel>{'A'});
+    push(composer, Side{side}, "A");
   });
 }
 
@@ -209,7 +178,6 @@ static void a_large_deck_takes_one_strip_of_memory(cardsheet_Rotation rotation) 
   for (Pixel n = 0; n < deck_size; n++) EXPECT(area[n] == n % 4 * (750 + 48) * (1050 + 48));
 }
 
-// `bytes_held` can't see a copy that's made and freed within one call, but a heap's limit does.
 static void no_call_needs_more_than_a_strip(cardsheet_Rotation rotation, std::int64_t shift) {
   const ImageSize card{200, 300};
   const std::int64_t sheet = 600 + 2 * std::abs(shift);
@@ -218,33 +186,13 @@ static void no_call_needs_more_than_a_strip(cardsheet_Rotation rotation, std::in
   settings.back_shift_x = settings.back_shift_y = shift;
   const std::size_t strip_bytes = Composer(settings).grid().columns * 2 * 200 * 300 * sizeof(Pixel);
 
-  cardsheet_Heap heap{};
-  heap.limit = strip_bytes + 65536;
-  cardsheet_ComposerOrBadSettings made;
-  EXPECT(cardsheet_try_Composer_new(&heap, &settings, &made) == cardsheet_RETURNED);
-  cardsheet_Composer *job = &made.ok;
-  cardsheet_NothingOrRefusal answer;
-  auto is_accepted = [&](cardsheet_TryStatus status) {
-    return status == cardsheet_RETURNED && answer.kind == cardsheet_NothingOrRefusal_ok;
-  };
-
+  LimitedJob job(settings, strip_bytes + 65536);
   std::vector<Pixel> row(card.width), front(sheet), back(sheet);
   for (int copies : {1, 1, 1, 1, 1, 0, 8, 1, 2, 1}) {
-    EXPECT(is_accepted(
-        cardsheet_try_Composer_begin_card(&heap, job, copies, &card, &card, &answer)));
-    for (int n = 0; n < 2 * card.height; n++) {
-      const cardsheet_Side side = n % 2 ? cardsheet_Side_back : cardsheet_Side_front;
-      EXPECT(is_accepted(
-          cardsheet_try_Composer_push_row(&heap, job, side, {row.data(), row.size()}, &answer)));
-    }
-    cardsheet_RowPlaceOrNoneOrRefusal rows;
-    do {
-      const auto status = cardsheet_try_Composer_next_rows(
-          &heap, job, {front.data(), front.size()}, {back.data(), back.size()}, &rows);
-      EXPECT(status == cardsheet_RETURNED && rows.kind == cardsheet_RowPlaceOrNoneOrRefusal_ok);
-    } while (rows.ok.is_some);
+    job.begin_card(copies, card);
+    for (int n = 0; n < 2 * card.height; n++) job.push_row(n % 2 ? Side::back : Side::front, row);
+    while (job.next_rows(front, back)) {}
   }
-  EXPECT(cardsheet_try_drop_Composer(&heap, job) == cardsheet_RETURNED);
 }
 
 // Even a byte that's kept for each card would add up here, as would the order that the proofs keep.
@@ -276,49 +224,31 @@ static std::size_t peak_bytes(std::int64_t bleed, std::int64_t own, std::size_t 
   Settings settings = settings_for({sheet, sheet}, {2, 2});
   settings.bleed = bleed;
 
-  cardsheet_Heap heap{};
-  heap.limit = limit;
-  std::size_t peak = 0;
-  auto returns = [&](cardsheet_TryStatus status) {
-    EXPECT(status == cardsheet_RETURNED);
-    peak = std::max(peak, heap.size);
-  };
-  cardsheet_ComposerOrBadSettings made;
-  returns(cardsheet_try_Composer_new(&heap, &settings, &made));
-  cardsheet_Composer *job = &made.ok;
-
-  const ImageSize size{side, side};
-  const OwnBleed own_bleed{own, own, own, own};
-  cardsheet_NothingOrRefusal answer;
-  returns(cardsheet_try_Composer_begin_card_with_bleed(&heap, job, 1, &size, &own_bleed, &size,
-                                                       &own_bleed, &answer));
+  LimitedJob job(settings, limit);
+  job.begin_card_with_bleed(1, {side, side}, {own, own, own, own});
 
   // No two pixels of the card are the same.
-  auto pixel = [&](cardsheet_Side face, std::int64_t x, std::int64_t y) -> Pixel {
-    return 2 * (y * side + x) + face;
+  auto pixel = [&](Side face, std::int64_t x, std::int64_t y) -> Pixel {
+    return 2 * (y * side + x) + (face == Side::back);
   };
   std::vector<Pixel> row(side);
-  for (cardsheet_Side face : {cardsheet_Side_front, cardsheet_Side_back}) {
+  for (Side face : {Side::front, Side::back}) {
     for (std::int64_t y = 0; y < side; y++) {
       for (std::int64_t x = 0; x < side; x++) row[x] = pixel(face, x, y);
-      returns(cardsheet_try_Composer_push_row(&heap, job, face, {row.data(), row.size()}, &answer));
+      job.push_row(face, row);
     }
   }
 
   auto in_image = [&](std::int64_t at) { return std::clamp(at - bleed + own, {}, side - 1); };
   std::vector<Pixel> front(sheet), back(sheet);
   for (std::int64_t y = 0; y < sheet; y++) {
-    cardsheet_RowPlaceOrNoneOrRefusal rows;
-    returns(cardsheet_try_Composer_next_rows(&heap, job, {front.data(), front.size()},
-                                             {back.data(), back.size()}, &rows));
-    EXPECT(rows.kind == cardsheet_RowPlaceOrNoneOrRefusal_ok && rows.ok.is_some);
+    EXPECT(job.next_rows(front, back));
     for (std::int64_t x = 0; x < sheet; x++) {
-      EXPECT(front[x] == pixel(cardsheet_Side_front, in_image(x), in_image(y)));
-      EXPECT(back[x] == pixel(cardsheet_Side_back, in_image(x), in_image(y)));
+      EXPECT(front[x] == pixel(Side::front, in_image(x), in_image(y)));
+      EXPECT(back[x] == pixel(Side::back, in_image(x), in_image(y)));
     }
   }
-  returns(cardsheet_try_drop_Composer(&heap, job));
-  return peak;
+  return job.peak_bytes();
 }
 
 static void own_bleed_that_is_dropped_or_lacking_takes_no_memory() {

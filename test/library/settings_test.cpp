@@ -1,11 +1,10 @@
 // Tests the ways that a caller can declare its settings. It's built with and without optimizing.
-#undef NDEBUG
-#include <cassert>
 #include <new>
 #include <string>
-#include <vector>
 
 #include "cardsheet.hpp"
+#include "expect.hpp"
+#include "pictures.hpp"
 
 using namespace cardsheet;
 
@@ -16,21 +15,10 @@ static const char moved_down[] = "....../....../.aabb./.aabb./.ccdd./.ccdd.";
 static std::string back_with(const Settings &settings) {
   Composer composer(settings);
   composer.begin_card(1, {2, 2}, {2, 2});
-  composer.push_row(Side::front, std::vector<Pixel>{'A', 'B'});
-  composer.push_row(Side::front, std::vector<Pixel>{'C', 'D'});
-  composer.push_row(Side::back, std::vector<Pixel>{'a', 'b'});
-  composer.push_row(Side::back, std::vector<Pixel>{'c', 'd'});
-
-  std::vector<std::string> rows(6);
-  std::vector<Pixel> front(6), back(6);
+  push(composer, Side::front, "AB/CD");
+  push(composer, Side::back, "ab/cd");
   composer.flush();
-  while (auto place = composer.next_rows(front, back)) {
-    rows.at(place->back_y).append(back.begin(), back.end());
-  }
-
-  std::string picture;
-  for (const auto &row : rows) picture += '/' + row;
-  return picture.substr(1);
+  return collect_sheet(composer, settings).back;
 }
 
 static void set_all_but_the_shifts(Settings &settings) {
@@ -53,29 +41,29 @@ static void without_braces_a_shift_is_0_unless_given(std::int64_t last_held) {
     return *settings;
   };
 
-  assert(back_with(declare()) == unshifted);
+  EXPECT(back_with(declare()) == unshifted);
   Settings &across = declare();
   across.back_shift_x = 1;
-  assert(back_with(across) == moved_right);
+  EXPECT(back_with(across) == moved_right);
   Settings &down = declare();
   down.back_shift_y = 1;
-  assert(back_with(down) == moved_down);
+  EXPECT(back_with(down) == moved_down);
 
   Settings on_the_stack;
   set_all_but_the_shifts(on_the_stack);
-  assert(back_with(on_the_stack) == unshifted);
+  EXPECT(back_with(on_the_stack) == unshifted);
 }
 
 static void in_braces_a_shift_is_0_unless_given() {
   const auto flip = cardsheet_Flip_long_edge;
   const auto rotation = cardsheet_Rotation_upright;
-  assert(back_with({.sheet_width = 6, .sheet_height = 6, .card_width = 2, .card_height = 2,
+  EXPECT(back_with({.sheet_width = 6, .sheet_height = 6, .card_width = 2, .card_height = 2,
                     .bleed = 1, .gap = 0, .margin = 0, .marks = {}, .paper = '.', .flip = flip,
                     .rotation = rotation}) == unshifted);
-  assert(back_with({6, 6, 2, 2, 1, 0, 0, {}, '.', flip, rotation}) == unshifted);
-  assert(back_with({6, 6, 2, 2, 1, 0, 0, 0, 0, 0, 0, '.', flip, rotation}) == unshifted);
-  assert(back_with({6, 6, 2, 2, 1, 0, 0, {}, '.', flip, rotation, 1}) == moved_right);
-  assert(back_with({6, 6, 2, 2, 1, 0, 0, {}, '.', flip, rotation, 0, 1}) == moved_down);
+  EXPECT(back_with({6, 6, 2, 2, 1, 0, 0, {}, '.', flip, rotation}) == unshifted);
+  EXPECT(back_with({6, 6, 2, 2, 1, 0, 0, 0, 0, 0, 0, '.', flip, rotation}) == unshifted);
+  EXPECT(back_with({6, 6, 2, 2, 1, 0, 0, {}, '.', flip, rotation, 1}) == moved_right);
+  EXPECT(back_with({6, 6, 2, 2, 1, 0, 0, {}, '.', flip, rotation, 0, 1}) == moved_down);
 }
 
 int main() {
