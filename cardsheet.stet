@@ -118,30 +118,11 @@ export fn Composer.grid(self) -> Grid {
 export fn Composer.begin_card(edit self, copies: Int, front: ImageSize, back: ImageSize)
     fails Refusal {
   claim never panics
-  claim if fails { identical(self, old self) }
-  claim if succeeds {
-    @incoming is some(card)
-      and card.copies == copies
-      and card.pushed() == Card {
-        front: Image { width: front.width, height: front.height, own_bleed: OwnBleed {}, rows: [] },
-        back: Image { width: back.width, height: back.height, own_bleed: OwnBleed {}, rows: [] },
-      }
-  }
 
-  claim identical(self, Composer { ..old self, incoming: @incoming })
+  spec card = Card { front: unpushed(front, OwnBleed {}), back: unpushed(back, OwnBleed {}) }
 
-  // A good card is always accepted in its turn, and a refusal gives a true reason.
-  spec is_busy = old @incoming is not none
-  spec is_waiting = (old self).has_rows_waiting()
-  spec has_right_size =
-    is_card_size(old @layout, front, OwnBleed {}) and is_card_size(old @layout, back, OwnBleed {})
-
-  claim succeeds == (not is_busy and not is_waiting and copies >= 0 and has_right_size)
-  claim succeeds
-    or (fails :card_unfinished and is_busy)
-    or (fails :rows_waiting and is_waiting)
-    or (fails :negative_copies and copies < 0)
-    or (fails :wrong_face_size and not has_right_size)
+  claim if succeeds { @has_rightly_begun(old self, card, copies) }
+  claim if fails Refusal(reason) { @has_rightly_refused(old self, card, copies, reason) }
 
   @begin_card_with_bleed(copies, front, OwnBleed {}, back, OwnBleed {})
 }
@@ -158,30 +139,11 @@ export fn Composer.begin_card_with_bleed(
   back_bleed: OwnBleed,
 ) fails Refusal {
   claim never panics
-  claim if fails { identical(self, old self) }
-  claim if succeeds {
-    @incoming is some(card)
-      and card.copies == copies
-      and card.pushed() == Card {
-        front: Image { width: front.width, height: front.height, own_bleed: front_bleed, rows: [] },
-        back: Image { width: back.width, height: back.height, own_bleed: back_bleed, rows: [] },
-      }
-  }
 
-  claim identical(self, Composer { ..old self, incoming: @incoming })
+  spec card = Card { front: unpushed(front, front_bleed), back: unpushed(back, back_bleed) }
 
-  // A good card is always accepted in its turn, and a refusal gives a true reason.
-  spec is_busy = old @incoming is not none
-  spec is_waiting = (old self).has_rows_waiting()
-  spec has_right_size =
-    is_card_size(old @layout, front, front_bleed) and is_card_size(old @layout, back, back_bleed)
-
-  claim succeeds == (not is_busy and not is_waiting and copies >= 0 and has_right_size)
-  claim succeeds
-    or (fails :card_unfinished and is_busy)
-    or (fails :rows_waiting and is_waiting)
-    or (fails :negative_copies and copies < 0)
-    or (fails :wrong_face_size and not has_right_size)
+  claim if succeeds { @has_rightly_begun(old self, card, copies) }
+  claim if fails Refusal(reason) { @has_rightly_refused(old self, card, copies, reason) }
 
   if @incoming is not none { fail :card_unfinished }
   if @has_rows() { fail :rows_waiting }
@@ -395,16 +357,51 @@ spec fn Composer.has_rows_waiting(self) -> Bool {
   @strip.queue_size() >= @layout.across.count or @is_flushing
 }
 
+spec fn unpushed(size: ImageSize, own_bleed: OwnBleed) -> Image {
+  Image { width: size.width, height: size.height, own_bleed, rows: [] }
+}
+
+// Whether there was no reason to refuse the card, it's now arriving, and nothing else has changed.
+spec fn Composer.has_rightly_begun(self, before: Composer, card: Card, copies: Int) -> Bool {
+  every reason: Refusal { not before.has_reason_to_refuse(card, copies, reason) }
+    and @incoming is some(begun)
+    and begun.pushed() == card
+    and begun.copies == copies
+    and identical(self, Composer { ..before, incoming: @incoming })
+}
+
+// Whether the reason was true, and nothing has changed. So a good card is always accepted in its
+// turn.
+spec fn Composer.has_rightly_refused(
+  self,
+  before: Composer,
+  card: Card,
+  copies: Int,
+  reason: Refusal,
+) -> Bool {
+  before.has_reason_to_refuse(card, copies, reason) and identical(self, before)
+}
+
+spec fn Composer.has_reason_to_refuse(self, card: Card, copies: Int, reason: Refusal) -> Bool {
+  match reason {
+    :card_unfinished => @incoming is not none
+    :rows_waiting => @has_rows_waiting()
+    :negative_copies => copies < 0
+    :wrong_face_size => not (is_card_size(@layout, card.front) and is_card_size(@layout, card.back))
+    :wrong_row_size | :unexpected_row => false
+  }
+}
+
 // Whether an image's lengths are in range, and what's inside its own bleed is the size of the card,
 // either way round.
-spec fn is_card_size(layout: Layout, size: ImageSize, own_bleed: OwnBleed) -> Bool {
-  OwnBleed { left, top, right, bottom } = own_bleed
-  (width, height) = (size.width - left - right, size.height - top - bottom)
+spec fn is_card_size(layout: Layout, image: Image) -> Bool {
+  OwnBleed { left, top, right, bottom } = image.own_bleed
+  (width, height) = (image.width - left - right, image.height - top - bottom)
   left >= 0
     and top >= 0
     and right >= 0
     and bottom >= 0
-    and max(size.width, size.height) <= 1 << 28
+    and max(image.width, image.height) <= 1 << 28
     and ((width == layout.card_width() and height == layout.card_height())
       or (width == layout.card_height() and height == layout.card_width()))
 }
