@@ -75,8 +75,8 @@ pub data Layout {
   // Whether flipping the sheet swaps its left and right. Otherwise it swaps its top and bottom.
   flips_left_to_right: Bool,
   // Unlike the rest, these are as seen from the back.
-  back_shift_x: Shift = 0,
-  back_shift_y: Shift = 0,
+  back_shift_x: Shift,
+  back_shift_y: Shift,
 }
 
 pub fn Layout.new(settings: Settings) -> Layout fails BadSettings {
@@ -87,60 +87,70 @@ pub fn Layout.new(settings: Settings) -> Layout fails BadSettings {
   claim succeeds == settings.are_good()
   claim if succeeds { result.follows(settings) and result.keeps_backs_whole() }
 
-  upright = arrange(settings, is_sideways: false)
-  sideways = arrange(settings, is_sideways: true)
-  chosen = match settings.rotation {
-    :upright => upright
-    :sideways => sideways
-    :best_fit => if capacity(sideways) > capacity(upright) { sideways } else { upright }
-  }
-
-  grid = chosen else fail :card_does_not_fit
-  x = Shift.of(settings.back_shift_x) else fail :bad_shift
-  y = Shift.of(settings.back_shift_y) else fail :bad_shift
-  if not has_room_for(grid, x, y) { fail :shift_does_not_fit }
-  Layout { ..grid, back_shift_x: x, back_shift_y: y }
-}
-
-// Whether the back can move that far, and lose no part of a card or its bleed.
-fn has_room_for(grid: Layout, x: Shift, y: Shift) -> Bool {
-  // As seen from the front, it moves the opposite way in the direction that's flipped.
-  (across, down) = if grid.flips_left_to_right { (-x, y) } else { (x, -y) }
-  grid.across.has_room_for(across, grid.margin) and grid.down.has_room_for(down, grid.margin)
-}
-
-fn capacity(layout: Layout?) -> Int {
-  if layout is some(grid) { grid.across.count * grid.down.count } else { 0 }
-}
-
-// Returns none if no card fits that way round.
-fn arrange(settings: Settings, is_sideways: Bool) -> Layout? fails BadSettings {
-  claim succeeds == settings.are_in_range()
-  claim if succeeds { capacity(result) == settings.places(is_sideways) }
-  claim if succeeds and result is some(layout) {
-    layout.is_sideways == is_sideways and layout.is_arranged_for(settings)
-  }
-
-  sheet_width = Extent.of(settings.sheet_width) else fail :bad_size
-  sheet_height = Extent.of(settings.sheet_height) else fail :bad_size
-  card_width = Extent.of(settings.card_width) else fail :bad_size
-  card_height = Extent.of(settings.card_height) else fail :bad_size
-  bleed = Length.of(settings.bleed) else fail :bad_spacing
-  gap = Length.of(settings.gap) else fail :bad_spacing
-  margin = Length.of(settings.margin) else fail :bad_spacing
-  marks = check_marks(settings.marks)
-
-  border = margin + (marks?.reach(bleed) else 0)
-  (width, height) = if is_sideways { (card_height, card_width) } else { (card_width, card_height) }
-  is_portrait = sheet_height >= sheet_width
-  Layout {
-    across: try Axis.fit(sheet_width, width, bleed, gap, border),
-    down: try Axis.fit(sheet_height, height, bleed, gap, border),
-    margin,
-    marks,
+  checked = check(settings)
+  Placement { across, down, is_sideways } = checked.chosen_placement() else fail :card_does_not_fit
+  (back_shift_x, back_shift_y) = checked.back_shift else fail :bad_shift
+  is_portrait = down.sheet >= across.sheet
+  layout = Layout {
+    across,
+    down,
+    margin: checked.margin,
+    marks: checked.marks,
     paper: settings.paper,
     is_sideways,
     flips_left_to_right: is_portrait == (settings.flip is :long_edge),
+    back_shift_x,
+    back_shift_y,
+  }
+
+  if not layout.has_room_for_shift() { fail :shift_does_not_fit }
+  layout
+}
+
+// Whether the back can move that far, and lose no part of a card or its bleed.
+fn Layout.has_room_for_shift(self) -> Bool {
+  // As seen from the front, it moves the opposite way in the direction that's flipped.
+  (x, y) = (@back_shift_x, @back_shift_y)
+  (right, down) = if @flips_left_to_right { (-x, y) } else { (x, -y) }
+  @across.has_room_for(right, @margin) and @down.has_room_for(down, @margin)
+}
+
+// The settings that decide where the cards go, once their lengths have been checked.
+type Checked {
+  sheet_width: Extent,
+  sheet_height: Extent,
+  card_width: Extent,
+  card_height: Extent,
+  bleed: Length,
+  gap: Length,
+  margin: Length,
+  marks: MarkStyle?,
+  rotation: Rotation,
+  // This is none if it's out of range, which is only reported if a card fits.
+  back_shift: (Shift, Shift)?,
+  given: ProofOnly<Settings>,
+}
+  claim @given.are_in_range()
+  claim (@sheet_width, @sheet_height, @card_width, @card_height)
+    == (@given.sheet_width, @given.sheet_height, @given.card_width, @given.card_height)
+  claim (@bleed, @gap, @margin) == (@given.bleed, @given.gap, @given.margin)
+  claim is_style_for(@marks, @given.marks) and @rotation == @given.rotation
+
+fn check(settings: Settings) -> Checked fails BadSettings {
+  claim succeeds == settings.are_in_range()
+
+  Checked {
+    sheet_width: Extent.of(settings.sheet_width) else fail :bad_size,
+    sheet_height: Extent.of(settings.sheet_height) else fail :bad_size,
+    card_width: Extent.of(settings.card_width) else fail :bad_size,
+    card_height: Extent.of(settings.card_height) else fail :bad_size,
+    bleed: Length.of(settings.bleed) else fail :bad_spacing,
+    gap: Length.of(settings.gap) else fail :bad_spacing,
+    margin: Length.of(settings.margin) else fail :bad_spacing,
+    marks: check_marks(settings.marks),
+    rotation: settings.rotation,
+    back_shift: check_shift(settings.back_shift_x, settings.back_shift_y),
+    given: proof_only(settings),
   }
 }
 
@@ -152,6 +162,47 @@ fn check_marks(marks: Marks) -> MarkStyle? fails BadSettings {
     clearance: Extent.of(marks.clearance) else fail :bad_marks,
     color: marks.color,
   }
+}
+
+fn check_shift(x: Int, y: Int) -> (Shift, Shift)? { (try Shift.of(x), try Shift.of(y)) }
+
+// Where the cards would go, if they lay that way round.
+data Placement { across: Axis, down: Axis, is_sideways: Bool }
+
+fn Checked.chosen_placement(self) -> Placement? {
+  claim (result is not none) == @given.give_a_grid()
+  claim if result is some(placement) { placement.follows(@given, @given.call_for_sideways()) }
+
+  upright = @arrange(is_sideways: false)
+  sideways = @arrange(is_sideways: true)
+  match @rotation {
+    :upright => upright
+    :sideways => sideways
+    :best_fit => if capacity(sideways) > capacity(upright) { sideways } else { upright }
+  }
+}
+
+// Returns none if no card fits that way round.
+fn Checked.arrange(self, is_sideways: Bool) -> Placement? {
+  claim capacity(result) == @given.places(is_sideways)
+  claim if result is some(placement) { placement.follows(@given, is_sideways) }
+
+  border = @margin + (@marks?.reach(@bleed) else 0)
+  (width, height) = if is_sideways {
+    (@card_height, @card_width)
+  } else {
+    (@card_width, @card_height)
+  }
+
+  Placement {
+    across: try Axis.fit(@sheet_width, width, @bleed, @gap, border),
+    down: try Axis.fit(@sheet_height, height, @bleed, @gap, border),
+    is_sideways,
+  }
+}
+
+fn capacity(placement: Placement?) -> Int {
+  if placement is some(found) { found.across.count * found.down.count } else { 0 }
 }
 
 // Returns how much of a mark's thickness is outside its cut.
@@ -169,12 +220,7 @@ pub spec fn Settings.are_good(self) -> Bool { @give_a_grid() and @have_a_good_sh
 spec fn Settings.give_a_grid(self) -> Bool { @are_in_range() and @places(@call_for_sideways()) > 0 }
 
 spec fn Settings.have_a_good_shift(self) -> Bool {
-  (width, height) = if @call_for_sideways() {
-    (@card_height, @card_width)
-  } else {
-    (@card_width, @card_height)
-  }
-
+  (width, height) = @card_as_laid(@call_for_sideways())
   are_from(-(1 << 28), [@back_shift_x, @back_shift_y])
     and @leave_room(@sheet_width, width, @back_shift_x, is_flipped: @turn_like_a_page())
     and @leave_room(@sheet_height, height, @back_shift_y, is_flipped: not @turn_like_a_page())
@@ -217,11 +263,13 @@ spec fn Settings.most_along(self, sheet: Int, card: Int) -> Int {
 
 // The most cards that fit on a sheet, that way round.
 spec fn Settings.places(self, is_sideways: Bool) -> Int {
-  if is_sideways {
-    @most_along(@sheet_width, @card_height) * @most_along(@sheet_height, @card_width)
-  } else {
-    @most_along(@sheet_width, @card_width) * @most_along(@sheet_height, @card_height)
-  }
+  (width, height) = @card_as_laid(is_sideways)
+  @most_along(@sheet_width, width) * @most_along(@sheet_height, height)
+}
+
+// The size of a cut card, across and down the sheet.
+spec fn Settings.card_as_laid(self, is_sideways: Bool) -> (Int, Int) {
+  if is_sideways { (@card_height, @card_width) } else { (@card_width, @card_height) }
 }
 
 spec fn Settings.call_for_sideways(self) -> Bool {
@@ -273,21 +321,23 @@ spec fn last_pixel(line: Axis) -> Int {
 
 // Whether this is the grid that the settings ask for. It leaves no field free.
 pub spec fn Layout.follows(self, settings: Settings) -> Bool {
-  @is_sideways == settings.call_for_sideways()
-    and @is_arranged_for(settings)
-    and @back_shift_x == settings.back_shift_x
-    and @back_shift_y == settings.back_shift_y
-}
-
-spec fn Layout.is_arranged_for(self, settings: Settings) -> Bool {
-  @card_width() == settings.card_width
+  placement = Placement { across: @across, down: @down, is_sideways: @is_sideways }
+  placement.follows(settings, settings.call_for_sideways())
+    and @card_width() == settings.card_width
     and @card_height() == settings.card_height
-    and is_line_for(@across, settings, settings.sheet_width)
-    and is_line_for(@down, settings, settings.sheet_height)
     and @margin == settings.margin
     and is_style_for(@marks, settings.marks)
     and @paper == settings.paper
     and @flips_left_to_right == settings.turn_like_a_page()
+    and @back_shift_x == settings.back_shift_x
+    and @back_shift_y == settings.back_shift_y
+}
+
+spec fn Placement.follows(self, settings: Settings, is_sideways: Bool) -> Bool {
+  @is_sideways == is_sideways
+    and (@across.card, @down.card) == settings.card_as_laid(is_sideways)
+    and is_line_for(@across, settings, settings.sheet_width)
+    and is_line_for(@down, settings, settings.sheet_height)
 }
 
 spec fn is_line_for(line: Axis, settings: Settings, sheet: Int) -> Bool {
