@@ -217,7 +217,9 @@ fn MarkStyle.reach(self, bleed: Length) -> Size { max(@clearance + @length, @ove
 // Whether a job can be made with these settings.
 pub spec fn Settings.are_good(self) -> Bool { @give_a_grid() and @have_a_good_shift() }
 
-spec fn Settings.give_a_grid(self) -> Bool { @are_in_range() and @places(@call_for_sideways()) > 0 }
+pub spec fn Settings.give_a_grid(self) -> Bool {
+  @are_in_range() and @places(@call_for_sideways()) > 0
+}
 
 spec fn Settings.have_a_good_shift(self) -> Bool {
   (width, height) = @card_as_laid(@call_for_sideways())
@@ -231,12 +233,6 @@ spec fn Settings.leave_room(self, sheet: Int, card: Int, shift: Int, is_flipped:
   spare = sheet - 2 * @margin - @most_along(sheet, card) * (card + 2 * @bleed + @gap) + @gap
   before = (spare + Int(is_flipped)) / 2
   0 <= before + shift <= spare
-}
-
-pub proof fn no_shift_needs_no_room(settings: Settings) {
-  require settings.back_shift_x == 0, settings.back_shift_y == 0
-
-  claim settings.are_good() == settings.give_a_grid()
 }
 
 spec fn Settings.are_in_range(self) -> Bool {
