@@ -7,69 +7,74 @@ pub type Length = Int where 0 <= it <= max_length
 pub type Extent = Int where 1 <= it <= max_length
 pub type Shift = Int where -max_length <= it <= max_length
 
-// A centered line of `count` cards, each with a bleed at both ends, and a gap between two bleeds.
+// The space between two cut cards, which is two bleeds and a gap.
+pub type Spacing = Int where 0 <= it <= 3 * max_length
+
+// A centered line of `count` cut cards.
 pub type Axis {
   pub readonly sheet: Extent,
   pub readonly card: Extent,
-  pub readonly bleed: Length,
-  pub readonly gap: Length,
+  pub readonly spacing: Spacing,
   pub readonly count: Extent,
-  // Where the first card's bleed begins.
+  // Where the first card begins.
   pub readonly start: Length,
 }
-  claim @start + @count * (@card + 2 * @bleed + @gap) - @gap <= @sheet
+  claim @start + @count * (@card + @spacing) - @spacing <= @sheet
 
 // Fits as many cards as it can, and keeps `border` clear at both ends. Returns none if none fits.
-pub fn Axis.fit(sheet: Extent, card: Extent, bleed: Length, gap: Length, border: Size) -> Axis? {
-  claim (result is none) == (card + 2 * bleed + 2 * border > sheet)
+pub fn Axis.fit(sheet: Extent, card: Extent, spacing: Spacing, border: Size) -> Axis? {
+  claim (result is none) == (card + 2 * border > sheet)
   claim if result is some(axis) {
-    axis.sheet == sheet and axis.card == card and axis.bleed == bleed and axis.gap == gap
+    axis.sheet == sheet and axis.card == card and axis.spacing == spacing
   }
 
   claim if result is some(axis) { axis.keeps_clear(border) and axis.is_centered() }
 
   // There's no room for one more.
   claim if result is some(axis) {
-    (axis.count + 1) * (card + 2 * bleed) + axis.count * gap + 2 * border > sheet
+    (axis.count + 1) * card + axis.count * spacing + 2 * border > sheet
   }
 
-  pitch = card + 2 * bleed + gap
-  room = sheet - 2 * border + gap
+  pitch = card + spacing
+  room = sheet - 2 * border + spacing
   if room < pitch { return none }
-  Axis { sheet, card, bleed, gap, count: room / pitch, start: border + room % pitch / 2 }
+  Axis { sheet, card, spacing, count: room / pitch, start: border + room % pitch / 2 }
 }
 
 pub spec fn Axis.keeps_clear(self, border: Int) -> Bool {
-  @start >= border and @first_pixel(@count - 1) + @card + @bleed <= @sheet - border
+  @start >= border and @first_pixel(@count - 1) + @card <= @sheet - border
+}
+
+// Whether that much bleed at both ends of every card stays on the sheet, and off any other bleed.
+pub spec fn Axis.allows_bleed(self, bleed: Int) -> Bool {
+  @keeps_clear(bleed) and @spacing >= 2 * bleed
 }
 
 // An odd pixel goes to the far end.
 pub spec fn Axis.is_centered(self) -> Bool {
-  used = @count * (@card + 2 * @bleed) + (@count - 1) * @gap
+  used = @count * @card + (@count - 1) * @spacing
   0 <= @sheet - used - 2 * @start <= 1
 }
 
 // Where a card's artwork begins. This repeats `card_start` on purpose, so that claims can check it.
-pub spec fn Axis.first_pixel(self, index: Int) -> Int {
-  @start + index * (@bleed + @card + @bleed + @gap) + @bleed
-}
+pub spec fn Axis.first_pixel(self, index: Int) -> Int { @start + index * (@card + @spacing) }
 
 // Whether a position is on a card's artwork, or no more than `reach` pixels outside it.
 pub spec fn Axis.is_within(self, index: Int, position: Int, reach: Int) -> Bool {
   -reach <= position - @first_pixel(index) < @card + reach
 }
 
-fn Axis.pitch(self) -> Int { @card + 2 * @bleed + @gap }
+fn Axis.pitch(self) -> Int { @card + @spacing }
 
 // Returns the position of a card's first pixel of artwork.
-pub fn Axis.card_start(self, index: Length) -> Int { @start + index * @pitch() + @bleed }
+pub fn Axis.card_start(self, index: Length) -> Int { @start + index * @pitch() }
 
-// Returns the position just past a card's bleed.
-pub fn Axis.bleed_end(self, index: Length) -> Int { @card_start(index) + @card + @bleed }
+// Returns the position just past a card's artwork.
+pub fn Axis.card_end(self, index: Length) -> Int { @card_start(index) + @card }
 
-// Whether every card and its bleed is still inside the margin, once they've moved that far along.
-pub fn Axis.has_room_for(self, shift: Shift, margin: Length) -> Bool {
-  @start + shift >= margin and @bleed_end(@count - 1) + shift <= @sheet - margin
+// Whether the cards still keep `border` clear at both ends, once they've moved that far along.
+pub fn Axis.has_room_for(self, shift: Shift, border: Size) -> Bool {
+  @start + shift >= border and @card_end(@count - 1) + shift <= @sheet - border
 }
 
 // Returns how far a position is outside a card's artwork. That's 1 for the pixel just outside a
@@ -87,9 +92,9 @@ pub fn Axis.distance(self, position: Length) -> Int {
   @distance_from(@nearest_card(position), position)
 }
 
-// A gap is shared between its two cards, and a border belongs to the card at that end.
+// Two cards share the space between them, and a border belongs to the card at that end.
 fn Axis.nearest_card(self, position: Length) -> Length {
-  (position - @start + @gap / 2).floor_div(@pitch()).clamp(0, @count - 1)
+  (position - @start + @spacing / 2).floor_div(@pitch()).clamp(0, @count - 1)
 }
 
 // Whether a position is within that many pixels of any card's cut, on the inside or the outside.

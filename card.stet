@@ -69,8 +69,8 @@ spec fn has_card_size(layout: Layout, image: Image) -> Bool {
 // goes.
 pub spec fn Card.is_stored_as(self, layout: Layout, artwork: Artwork) -> Bool {
   Layout { across, down, .. } = layout
-  every y in -down.bleed..down.card + down.bleed {
-    every x in -across.bleed..across.card + across.bleed {
+  every y in -layout.bleed..down.card + layout.bleed {
+    every x in -layout.bleed..across.card + layout.bleed {
       @pixels(layout, x, y) == (artwork.front.nearest(x, y), artwork.back.nearest(x, y))
     }
   }
@@ -94,12 +94,12 @@ pub spec fn are_printed(
   back: [Pixel],
 ) -> Bool {
   Layout { across, down, .. } = layout
-  is_in_strip = down.is_within(strip, y, down.bleed)
+  is_in_strip = down.is_within(strip, y, layout.bleed)
   every x in 0..across.sheet {
     both = (front.get(x), back.get(layout.x_behind(x)))
-    if is_in_strip and any column in 0..across.count { across.is_within(column, x, across.bleed) } {
+    if is_in_strip and any column in 0..across.count { across.is_within(column, x, layout.bleed) } {
       every column in 0..across.count {
-        if across.is_within(column, x, across.bleed) {
+        if across.is_within(column, x, layout.bleed) {
           both == in_place(
             layout,
             cards,
@@ -147,7 +147,7 @@ pub proof fn stored_cards_are_printed(
   Layout { across, down, .. } = layout
   prove every x in 0..across.sheet {
     every column in stored.size..across.count {
-      if down.is_within(strip, y, down.bleed) and across.is_within(column, x, across.bleed) {
+      if down.is_within(strip, y, layout.bleed) and across.is_within(column, x, layout.bleed) {
         front[x] == layout.paper and back.get(layout.x_behind(x)) == layout.paper
       }
     }
@@ -157,7 +157,7 @@ pub proof fn stored_cards_are_printed(
 
   prove every x in 0..across.sheet {
     every column in 0..stored.size {
-      if down.is_within(strip, y, down.bleed) and across.is_within(column, x, across.bleed) {
+      if down.is_within(strip, y, layout.bleed) and across.is_within(column, x, layout.bleed) {
         (front.get(x), back.get(layout.x_behind(x))) == cards[column].pixels(
           layout,
           x - across.first_pixel(column),

@@ -69,7 +69,7 @@ pub type Composer {
   }
   // No card can join a strip once its rows have begun to come out.
   claim @cursor.is_at_top_of_strip(@layout) or @has_rows_waiting()
-  claim @cursor.is_valid(@layout) and @layout.across.bleed == @layout.down.bleed
+  claim @cursor.is_valid(@layout)
   claim @layout.keeps_backs_whole()
   claim @strip.columns == @layout.across.count and sheet.all_fit(@layout, @strip.cards)
   claim if @incoming is some(card) {
@@ -152,8 +152,8 @@ export fn Composer.begin_card_with_bleed(
   front_shape = shape_of(@layout, front, front_bleed) else fail :wrong_face_size
   back_shape = shape_of(@layout, back, back_bleed) else fail :wrong_face_size
   @incoming = Incoming {
-    front: Builder(front_shape, @layout.across.bleed, is_mirrored: false),
-    back: Builder(back_shape, @layout.across.bleed, is_mirrored: true),
+    front: Builder(front_shape, @layout.bleed, is_mirrored: false),
+    back: Builder(back_shape, @layout.bleed, is_mirrored: true),
     copies,
   }
 }
@@ -281,7 +281,7 @@ export fn Composer.next_rows(edit self, edit front: [Pixel], edit back: [Pixel])
     waiting = @ordered[(old self).printed()..]
     are_printed(@layout, waiting, old @cursor.strip, place.front_y, front, back)
       and every strip in 0..@layout.down.count {
-        if @layout.down.is_within(strip, place.front_y, @layout.down.bleed) {
+        if @layout.down.is_within(strip, place.front_y, @layout.bleed) {
           strip == old @cursor.strip
         }
       }
@@ -409,18 +409,15 @@ spec fn is_card_size(layout: Layout, image: Image) -> Bool {
 // Whether a face fills its place, and is turned so that the cut card is the right way up.
 spec fn is_turned_to_fit(layout: Layout, builder: Builder) -> Bool {
   is_upright = builder.image().cut_width() == layout.card_width()
-  builder.bleed == layout.across.bleed
-    and sheet.fits(layout, builder.face)
-    and match builder.shape.turn {
-      :straight => is_upright != layout.is_sideways
-      :clockwise => is_upright and layout.is_sideways
-      :counterclockwise => not is_upright and not layout.is_sideways
-    }
+  builder.bleed == layout.bleed and sheet.fits(layout, builder.face) and match builder.shape.turn {
+    :straight => is_upright != layout.is_sideways
+    :clockwise => is_upright and layout.is_sideways
+    :counterclockwise => not is_upright and not layout.is_sideways
+  }
 }
 
 // Once both faces have all of their rows, they show the card and its bleed as it was pushed.
 proof fn whole_faces_are_the_card(layout: Layout, front: Builder, back: Builder) {
-  require layout.across.bleed == layout.down.bleed
   require is_turned_to_fit(layout, front), front.is_complete(), not front.is_mirrored
   require is_turned_to_fit(layout, back), back.is_complete(), back.is_mirrored
 

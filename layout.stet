@@ -64,24 +64,27 @@ pub type BadSettings =
 pub data MarkStyle { length: Extent, thickness: Extent, clearance: Extent, color: Pixel }
 
 // The grid, as seen from the front of a sheet.
-pub data Layout {
-  across: Axis,
-  down: Axis,
-  margin: Length,
-  marks: MarkStyle?,
-  paper: Pixel,
+pub type Layout {
+  pub readonly across: Axis,
+  pub readonly down: Axis,
+  pub readonly bleed: Length,
+  pub readonly margin: Length,
+  pub readonly marks: MarkStyle?,
+  pub readonly paper: Pixel,
   // Whether the cards are turned a quarter clockwise.
-  is_sideways: Bool,
+  pub readonly is_sideways: Bool,
   // Whether flipping the sheet swaps its left and right. Otherwise it swaps its top and bottom.
-  flips_left_to_right: Bool,
+  pub readonly flips_left_to_right: Bool,
   // Unlike the rest, these are as seen from the back.
-  back_shift_x: Shift,
-  back_shift_y: Shift,
+  pub readonly back_shift_x: Shift,
+  pub readonly back_shift_y: Shift,
 }
+  claim @across.allows_bleed(@bleed) and @down.allows_bleed(@bleed)
 
 pub fn Layout.new(settings: Settings) -> Layout fails BadSettings {
   claim if succeeds {
-    result.across.keeps_clear(settings.margin) and result.down.keeps_clear(settings.margin)
+    border = settings.margin + settings.bleed
+    result.across.keeps_clear(border) and result.down.keeps_clear(border)
   }
 
   claim succeeds == settings.are_good()
@@ -94,6 +97,7 @@ pub fn Layout.new(settings: Settings) -> Layout fails BadSettings {
   layout = Layout {
     across,
     down,
+    bleed: checked.bleed,
     margin: checked.margin,
     marks: checked.marks,
     paper: settings.paper,
@@ -112,7 +116,7 @@ fn Layout.has_room_for_shift(self) -> Bool {
   // As seen from the front, it moves the opposite way in the direction that's flipped.
   (x, y) = (@back_shift_x, @back_shift_y)
   (right, down) = if @flips_left_to_right { (-x, y) } else { (x, -y) }
-  @across.has_room_for(right, @margin) and @down.has_room_for(down, @margin)
+  @across.has_room_for(right, @margin + @bleed) and @down.has_room_for(down, @margin + @bleed)
 }
 
 // The settings that decide where the cards go, once their lengths have been checked.
@@ -187,7 +191,8 @@ fn Checked.arrange(self, is_sideways: Bool) -> Placement? {
   claim capacity(result) == @given.places(is_sideways)
   claim if result is some(placement) { placement.follows(@given, is_sideways) }
 
-  border = @margin + (@marks?.reach(@bleed) else 0)
+  border = @margin + (@marks?.reach(@bleed) else 0) + @bleed
+  spacing = 2 * @bleed + @gap
   (width, height) = if is_sideways {
     (@card_height, @card_width)
   } else {
@@ -195,8 +200,8 @@ fn Checked.arrange(self, is_sideways: Bool) -> Placement? {
   }
 
   Placement {
-    across: try Axis.fit(@sheet_width, width, @bleed, @gap, border),
-    down: try Axis.fit(@sheet_height, height, @bleed, @gap, border),
+    across: try Axis.fit(@sheet_width, width, spacing, border),
+    down: try Axis.fit(@sheet_height, height, spacing, border),
     is_sideways,
   }
 }
@@ -289,6 +294,10 @@ pub spec fn Layout.card_height(self) -> Int {
   if @is_sideways { @across.card } else { @down.card }
 }
 
+pub spec fn Layout.without_shift(self) -> Layout {
+  Layout { ..self, back_shift_x: 0, back_shift_y: 0 }
+}
+
 // Where on the back the shift puts what lies against a column of the front. It can be off the
 // sheet.
 pub spec fn Layout.x_behind(self, x: Int) -> Int {
@@ -307,12 +316,12 @@ pub spec fn Layout.is_printable(self, x: Int, y: Int) -> Bool {
 
 // Whether the grid's first and last pixels can be printed on the back, and so all those between.
 pub spec fn Layout.keeps_backs_whole(self) -> Bool {
-  @is_printable(@x_behind(@across.start), @y_behind(@down.start))
-    and @is_printable(@x_behind(last_pixel(@across)), @y_behind(last_pixel(@down)))
+  @is_printable(@x_behind(@across.start - @bleed), @y_behind(@down.start - @bleed))
+    and @is_printable(@x_behind(@last_pixel(@across)), @y_behind(@last_pixel(@down)))
 }
 
-spec fn last_pixel(line: Axis) -> Int {
-  line.first_pixel(line.count - 1) + line.card + line.bleed - 1
+spec fn Layout.last_pixel(self, line: Axis) -> Int {
+  line.first_pixel(line.count - 1) + line.card + @bleed - 1
 }
 
 // Whether this is the grid that the settings ask for. It leaves no field free.
@@ -321,6 +330,7 @@ pub spec fn Layout.follows(self, settings: Settings) -> Bool {
   placement.follows(settings, settings.call_for_sideways())
     and @card_width() == settings.card_width
     and @card_height() == settings.card_height
+    and @bleed == settings.bleed
     and @margin == settings.margin
     and is_style_for(@marks, settings.marks)
     and @paper == settings.paper
@@ -338,11 +348,10 @@ spec fn Placement.follows(self, settings: Settings, is_sideways: Bool) -> Bool {
 
 spec fn is_line_for(line: Axis, settings: Settings, sheet: Int) -> Bool {
   line.sheet == sheet
-    and line.bleed == settings.bleed
-    and line.gap == settings.gap
+    and line.spacing == 2 * settings.bleed + settings.gap
     and line.count == settings.most_along(sheet, line.card)
     and line.is_centered()
-    and line.keeps_clear(settings.border())
+    and line.keeps_clear(settings.border() + settings.bleed)
 }
 
 spec fn is_style_for(style: MarkStyle?, marks: Marks) -> Bool {

@@ -11,10 +11,10 @@ fn is_on_cut(style: MarkStyle, line: Axis, position: Length) -> Bool {
 }
 
 // Whether a position is within the length of a mark that runs along this axis.
-fn is_in_reach(style: MarkStyle, line: Axis, position: Length) -> Bool {
-  claim result == is_just_clear_of_cards(style, line, position)
+fn is_in_reach(style: MarkStyle, bleed: Length, line: Axis, position: Length) -> Bool {
+  claim result == is_just_clear_of_cards(style, bleed, line, position)
 
-  0 < line.distance(position) - line.bleed - style.clearance <= style.length
+  0 < line.distance(position) - bleed - style.clearance <= style.length
 }
 
 // Returns a pixel of a sheet that has no cards on it.
@@ -27,15 +27,19 @@ pub fn pixel_at(layout: Layout, x: Length, y: Length) -> Pixel {
     }
 
   style = layout.marks else return layout.paper
-  is_vertical = is_in_reach(style, layout.down, y) and is_on_cut(style, layout.across, x)
-  is_horizontal = is_in_reach(style, layout.across, x) and is_on_cut(style, layout.down, y)
+  is_vertical =
+    is_in_reach(style, layout.bleed, layout.down, y) and is_on_cut(style, layout.across, x)
+  is_horizontal =
+    is_in_reach(style, layout.bleed, layout.across, x) and is_on_cut(style, layout.down, y)
   if is_vertical or is_horizontal { style.color } else { layout.paper }
 }
 
 // These three say where the marks belong, without the code's helpers.
 spec fn is_marked(layout: Layout, style: MarkStyle, x: Int, y: Int) -> Bool {
-  (is_across_a_cut(style, layout.across, x) and is_just_clear_of_cards(style, layout.down, y))
-    or (is_across_a_cut(style, layout.down, y) and is_just_clear_of_cards(style, layout.across, x))
+  (is_across_a_cut(style, layout.across, x)
+      and is_just_clear_of_cards(style, layout.bleed, layout.down, y))
+    or (is_across_a_cut(style, layout.down, y)
+      and is_just_clear_of_cards(style, layout.bleed, layout.across, x))
 }
 
 // Half of a mark's thickness is on each side of its cut, and an odd pixel is outside the card.
@@ -47,8 +51,8 @@ spec fn is_across_a_cut(style: MarkStyle, line: Axis, position: Int) -> Bool {
   }
 }
 
-spec fn is_just_clear_of_cards(style: MarkStyle, line: Axis, position: Int) -> Bool {
-  clear = line.bleed + style.clearance
+spec fn is_just_clear_of_cards(style: MarkStyle, bleed: Length, line: Axis, position: Int) -> Bool {
+  clear = bleed + style.clearance
   every index in 0..line.count { not line.is_within(index, position, clear) }
     and any index in 0..line.count { line.is_within(index, position, clear + style.length) }
 }
@@ -62,8 +66,8 @@ pub proof fn never_touch_a_card(
   y: Length,
 ) {
   require column < layout.across.count, strip < layout.down.count
-  require layout.across.is_within(column, x, layout.across.bleed + (layout.marks?.clearance else 1))
-  require layout.down.is_within(strip, y, layout.down.bleed + (layout.marks?.clearance else 1))
+  require layout.across.is_within(column, x, layout.bleed + (layout.marks?.clearance else 1))
+  require layout.down.is_within(strip, y, layout.bleed + (layout.marks?.clearance else 1))
 
   claim pixel_at(layout, x, y) == layout.paper
 }
@@ -77,18 +81,25 @@ pub proof fn stay_out_of_the_margin(settings: Settings, layout: Layout, x: Lengt
   claim pixel_at(layout, x, y) == layout.paper
 
   if layout.marks is some(style) {
-    end_at_the_margin(style, layout.across, settings.margin, settings.border(), x)
-    end_at_the_margin(style, layout.down, settings.margin, settings.border(), y)
+    end_at_the_margin(style, layout.bleed, layout.across, settings.margin, settings.border(), x)
+    end_at_the_margin(style, layout.bleed, layout.down, settings.margin, settings.border(), y)
   }
 }
 
-proof fn end_at_the_margin(style: MarkStyle, line: Axis, margin: Int, border: Int, position: Int) {
-  require line.keeps_clear(border)
-  require border - margin
-    >= max(style.clearance + style.length, (style.thickness + 1) / 2 - line.bleed)
+proof fn end_at_the_margin(
+  style: MarkStyle,
+  bleed: Length,
+  line: Axis,
+  margin: Int,
+  border: Int,
+  position: Int,
+) {
+  require line.keeps_clear(border + bleed)
+  require border - margin >= max(style.clearance + style.length, (style.thickness + 1) / 2 - bleed)
 
   claim if position < margin or position >= line.sheet - margin {
-    not is_across_a_cut(style, line, position) and not is_just_clear_of_cards(style, line, position)
+    not is_across_a_cut(style, line, position)
+      and not is_just_clear_of_cards(style, bleed, line, position)
   }
 }
 
@@ -105,11 +116,11 @@ pub proof fn point_at_every_cut(settings: Settings, layout: Layout, x: Int, y: I
     prove if is_beside_a_card(layout.across, x) { is_across_a_cut(style, layout.across, x) }
     prove if is_beside_a_card(layout.down, y) { is_across_a_cut(style, layout.down, y) }
     prove if is_past_the_grid(settings, layout.across, x) {
-      is_just_clear_of_cards(style, layout.across, x)
+      is_just_clear_of_cards(style, layout.bleed, layout.across, x)
     }
 
     prove if is_past_the_grid(settings, layout.down, y) {
-      is_just_clear_of_cards(style, layout.down, y)
+      is_just_clear_of_cards(style, layout.bleed, layout.down, y)
     }
   }
 }
@@ -143,5 +154,5 @@ pub fn paint_row(layout: Layout, y: Length, edit row: [Pixel]) {
 
 fn has_marks(layout: Layout, y: Length) -> Bool {
   style = layout.marks else return false
-  is_on_cut(style, layout.down, y) or is_in_reach(style, layout.down, y)
+  is_on_cut(style, layout.down, y) or is_in_reach(style, layout.bleed, layout.down, y)
 }

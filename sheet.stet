@@ -20,10 +20,13 @@ pub fn Artwork.face(self, side: Side) -> read Face {
 // A row of a sheet's front, and the strip that it's part of.
 pub data Cursor { sheet: Size = 0, strip: Length = 0, y: Length = 0 }
 
+// Returns the row just below a strip's bleed.
+fn bleed_end(layout: Layout, strip: Length) -> Int { layout.down.card_end(strip) + layout.bleed }
+
 // A strip includes the gap or the border above it, and the last one the border below it too.
 pub fn Cursor.ends_strip(self, layout: Layout) -> Bool {
   down = layout.down
-  @y + 1 == if @strip + 1 == down.count { down.sheet } else { down.bleed_end(@strip) }
+  @y + 1 == if @strip + 1 == down.count { down.sheet } else { bleed_end(layout, @strip) }
 }
 
 // Whether the row is on the sheet, below the strip before its own, and above the strip after it. So
@@ -32,12 +35,12 @@ pub spec fn Cursor.is_valid(self, layout: Layout) -> Bool {
   down = layout.down
   @y < down.sheet
     and @strip < down.count
-    and (@strip == 0 or down.bleed_end(@strip - 1) <= @y)
-    and (@strip == down.count - 1 or @y < down.bleed_end(@strip))
+    and (@strip == 0 or bleed_end(layout, @strip - 1) <= @y)
+    and (@strip == down.count - 1 or @y < bleed_end(layout, @strip))
 }
 
 pub spec fn Cursor.is_at_top_of_strip(self, layout: Layout) -> Bool {
-  @y == if @strip == 0 { 0 } else { layout.down.bleed_end(@strip - 1) }
+  @y == if @strip == 0 { 0 } else { bleed_end(layout, @strip - 1) }
 }
 
 pub spec fn Cursor.rows_done(self, layout: Layout) -> Int { @sheet * layout.down.sheet + @y }
@@ -59,13 +62,12 @@ pub fn Cursor.next(self, layout: Layout) -> Cursor {
 
 // Whether a face has the card's size, and holds nothing beyond the job's bleed.
 pub spec fn fits(layout: Layout, face: Face) -> Bool {
-  fits_along(layout.across, face.across) and fits_along(layout.down, face.down)
+  fits_along(layout.across, face.across, layout.bleed)
+    and fits_along(layout.down, face.down, layout.bleed)
 }
 
-spec fn fits_along(line: Axis, span: Span) -> Bool {
-  span.size == span.before + line.card + span.after
-    and span.before <= line.bleed
-    and span.after <= line.bleed
+spec fn fits_along(line: Axis, span: Span, bleed: Int) -> Bool {
+  span.size == span.before + line.card + span.after and span.before <= bleed and span.after <= bleed
 }
 
 pub spec fn all_fit(layout: Layout, cards: [Frozen<Artwork>]) -> Bool {
@@ -75,8 +77,8 @@ pub spec fn all_fit(layout: Layout, cards: [Frozen<Artwork>]) -> Bool {
 
 // Whether a pixel is within a place's artwork or its bleed.
 spec fn is_in_place(layout: Layout, column: Length, strip: Length, x: Length, y: Length) -> Bool {
-  layout.across.distance_from(column, x) <= layout.across.bleed
-    and layout.down.distance_from(strip, y) <= layout.down.bleed
+  layout.across.distance_from(column, x) <= layout.bleed
+    and layout.down.distance_from(strip, y) <= layout.bleed
 }
 
 // Whether a row, as seen from the front, has that side of each card in its place with its edges
@@ -164,7 +166,7 @@ fn paint_side(
 
   Layout { across, down, .. } = layout
   marks.paint_row(layout, y, edit row)
-  if down.distance_from(strip, y) > down.bleed { return }
+  if down.distance_from(strip, y) > layout.bleed { return }
 
   card_y = y - down.card_start(strip)
   for column, card in cards {
@@ -174,8 +176,8 @@ fn paint_side(
     paint_with_bleed(
       face.row((face.down.before + card_y).clamp(0, face.down.size - 1)),
       across.card_start(column) - face.across.before,
-      across.bleed - face.across.before,
-      across.bleed - face.across.after,
+      layout.bleed - face.across.before,
+      layout.bleed - face.across.after,
       edit row,
     )
   }

@@ -15,11 +15,7 @@ pub proof fn never_changes_the_grid(settings: Settings, shifted: Layout, plain: 
   require shifted.follows(settings)
   require plain.follows(Settings { ..settings, back_shift_x: 0, back_shift_y: 0 })
 
-  claim plain == without_shift(shifted)
-}
-
-spec fn without_shift(layout: Layout) -> Layout {
-  Layout { ..layout, back_shift_x: 0, back_shift_y: 0 }
+  claim plain == shifted.without_shift()
 }
 
 // This compares the rows that `next_rows` gives in two jobs, with a shift and without.
@@ -33,7 +29,7 @@ pub proof fn only_moves_the_back(
   plain_front: [Pixel],
   plain_back: [Pixel],
 ) {
-  spec plain = without_shift(layout)
+  spec plain = layout.without_shift()
   spec width = layout.across.sheet
 
   require layout.keeps_backs_whole(), plain.keeps_backs_whole(), strip < layout.down.count
