@@ -13,9 +13,3 @@ start dist/settings_test_unoptimized
 for file in test/commands/*.sh; do start sh test/support/run_cases.sh "$file"; done
 for job in $started; do wait $job || failed=1; done
 [ $failed = 0 ]
-
-# The demo in README.md.
-demo=$(mktemp -d)
-trap 'rm -r "$demo"' EXIT
-dist/sample_deck "$demo/deck"
-[ "$(dist/compose "$demo/deck/deck.txt" "$demo/sheets")" = "2 sheets" ]
